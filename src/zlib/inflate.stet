@@ -133,7 +133,7 @@ fn checked_decoder(lengths: [CodeLength]) -> Decoder {
 }
 
 // A length of 0 marks bits that start no code.
-data Slot { symbol: u16, length: CodeLength }
+data Slot { symbol: Size, length: CodeLength }
 
 // Has a slot for every value of as many bits as the longest code, so a symbol takes one lookup.
 type Decoder { slots: List<Slot> } where slots.size > 0
@@ -145,9 +145,7 @@ fn Decoder.new(lengths: [CodeLength]) -> Decoder {
   for symbol, code in symbols.codes_for(lengths) {
     length = lengths[symbol]
     if length == 0 { continue }
-    for bits in Int(code)..slots.size by 1 << length {
-      slots[bits] = Slot { symbol: u16(symbol), length }
-    }
+    for bits in Int(code)..slots.size by 1 << length { slots[bits] = Slot { symbol, length } }
   }
 
   Decoder { slots }

@@ -1,0 +1,15 @@
+// Pictures in memory.
+
+// The channels are sRGB, and aren't multiplied by the alpha.
+pub data Color { red: u8, green: u8, blue: u8, alpha: u8 }
+
+pub const clear = Color { red: 0, green: 0, blue: 0, alpha: 0 }
+
+pub fn rgba(red: u8, green: u8, blue: u8, alpha: u8) -> Color { Color { red, green, blue, alpha } }
+
+// This is the range that PNG allows.
+pub type Side = Int where 1 <= it < 1 << 31
+
+// The pixels are in rows, from the top left.
+pub data Picture { width: Side, height: Side, pixels: List<Color> }
+  where pixels.size == width * height
