@@ -1,0 +1,103 @@
+// How a picture looks on the chat's backgrounds, and how far one picture looks from another.
+
+import ./picture { Color, Picture, rgba }
+
+pub data Rgb { red: u8, green: u8, blue: u8 }
+
+pub data Backgrounds { light: Rgb, dark: Rgb }
+
+pub const usual_backgrounds = Backgrounds {
+  light: Rgb { red: 255, green: 255, blue: 255 },
+  dark: Rgb { red: 26, green: 26, blue: 26 },
+}
+
+// The eye notices an error in green most, and one in blue least.
+pub const channel_weights = [3, 4, 2]
+pub const total_weight = 9
+
+// An error, in the 255 steps of a color channel. A gray that's off by 3 has an error of 3.
+pub type Level = Decimal(2)
+
+// Blends the sRGB values themselves, as phones and browsers do.
+pub fn shown_on(color: Color, background: Rgb) -> Rgb {
+  claim if color.alpha == 0 { result == background }
+  claim if color.alpha == 255 {
+    result == Rgb { red: color.red, green: color.green, blue: color.blue }
+  }
+
+  Rgb {
+    red: blend(color.red, background.red, color.alpha),
+    green: blend(color.green, background.green, color.alpha),
+    blue: blend(color.blue, background.blue, color.alpha),
+  }
+}
+
+fn blend(front: u8, back: u8, alpha: u8) -> u8 {
+  u8((Int(front) * alpha + Int(back) * (255 - alpha) + 127) / 255)
+}
+
+pub fn flatten(image: Picture, background: Rgb) -> Picture {
+  pixels = image.pixels.map(color => {
+    shown = shown_on(color, background)
+    rgba(shown.red, shown.green, shown.blue, 255)
+  })
+
+  Picture { width: image.width, height: image.height, pixels }
+}
+
+type SquaredError = Int where 0 <= it <= total_weight * 255 * 255
+
+fn squared_error_on(background: Rgb, wanted: Color, got: Color) -> SquaredError {
+  a = shown_on(wanted, background)
+  b = shown_on(got, background)
+  channel_weights[0] * squared_gap(a.red, b.red)
+    + channel_weights[1] * squared_gap(a.green, b.green)
+    + channel_weights[2] * squared_gap(a.blue, b.blue)
+}
+
+fn squared_gap(a: u8, b: u8) -> u16 { u16((Int(a) - b) * (Int(a) - b)) }
+
+// A pixel is judged on whichever background makes it look worse.
+pub fn squared_error(wanted: Color, got: Color, backgrounds: Backgrounds) -> SquaredError {
+  max(
+    squared_error_on(backgrounds.light, wanted, got),
+    squared_error_on(backgrounds.dark, wanted, got),
+  )
+}
+
+// `average` is a root mean square. Both are rounded up, so neither ever flatters a sticker.
+pub data Errors { average: Level, worst: Level }
+
+// Leaves out the original's clear pixels, so that a wider margin doesn't excuse more damage.
+pub fn errors(original: [Color], changed: [Color], backgrounds: Backgrounds) -> Errors {
+  require original.size == changed.size
+
+  var total = i128(0), worst = 0, visible = 0
+  for i, wanted in original {
+    if wanted.alpha == 0 { continue }
+    error = squared_error(wanted, changed[i], backgrounds)
+    total += error
+    worst = max(worst, error)
+    visible += 1
+  }
+
+  Errors { average: level_of(total, max(visible, 1)), worst: level_of(worst, 1) }
+}
+
+fn level_of(total: i128, pixels: Size) -> Level {
+  require pixels > 0, 0 <= total <= i128(pixels) * total_weight * 255 * 255
+
+  // It's the smallest level that the true one doesn't exceed.
+  claim result.units >= 0 and covers(result.units, total, pixels)
+  claim result.units == 0 or not covers(result.units - 1, total, pixels)
+
+  divisor = i128(pixels) * total_weight
+  square = Int((total * 100 * 100 + divisor - 1) / divisor)
+  root = square.isqrt()
+  Level.units(if root * root < square { root + 1 } else { root })
+}
+
+// Whether the root mean square of this many pixels' errors is at most `hundredths` / 100.
+spec fn covers(hundredths: Int, total: Int, pixels: Int) -> Bool {
+  total * 100 * 100 <= hundredths * hundredths * total_weight * pixels
+}
