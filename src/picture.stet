@@ -13,3 +13,12 @@ pub type Side = Int where 1 <= it < 1 << 31
 // The pixels are in rows, from the top left.
 pub data Picture { width: Side, height: Side, pixels: List<Color> }
   where pixels.size == width * height
+
+pub type Opacity = clear | translucent | solid
+
+pub fn Color.opacity(self) -> Opacity {
+  match @alpha { 0 => :clear; 255 => :solid; else => :translucent }
+}
+
+// Whether a pixel of the first kind may be drawn with a color of the second.
+pub fn Opacity.may_become(self, other: Opacity) -> Bool { self == :translucent or self == other }

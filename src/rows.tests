@@ -1,0 +1,116 @@
+import ./looks { usual_backgrounds }
+import ./picture { clear, rgba }
+
+fn gray(level: u8, alpha: u8 = 255) -> Color { rgba(level, level, level, alpha) }
+
+fn flat_prices(palette: [Color], literal: F32, repeat: F32) -> Prices {
+  Prices { literals: List.filled(palette.size, literal), run: repeat, copies: [repeat; 3] }
+}
+
+// Draws grays with a palette of the levels 10, 12 and 200.
+fn choose_grays(width: Int, levels: [u8], price: F32) -> Choice {
+  palette = [gray(10), gray(12), gray(200)]
+  image = Picture { width, height: levels.size / width, pixels: levels.map(level => gray(level)) }
+  choose(image, palette, flat_prices(palette, price, price), usual_backgrounds)
+}
+
+test "when bits are free, each pixel gets its nearest color" {
+  expect choose_grays(7, [10, 10, 10, 12, 10, 10, 199], 0.0).indexes == [0, 0, 0, 1, 0, 0, 2]
+}
+
+test "a slightly worse color is taken to extend a run, and a much worse one isn't" {
+  choice = choose_grays(8, [10, 10, 10, 12, 10, 10, 10, 200], 50.0)
+  expect choice.indexes == [0, 0, 0, 0, 0, 0, 0, 2]
+  expect choice.usage == Usage { literals: [1, 0, 1], runs: 1 }
+}
+
+test "a slightly worse color is taken to match the row above" {
+  choice = choose_grays(4, [10, 200, 10, 200, 10, 200, 12, 200], 50.0)
+  expect choice.indexes[4..] == [0, 2, 0, 2]
+  expect choice.usage.copies == [1, 0, 0]
+}
+
+test "a slanted edge is copied from the side" {
+  choice = choose_grays(5, [200, 10, 200, 200, 10, 10, 200, 12, 200, 200], 50.0)
+  expect choice.indexes[5..] == [0, 2, 0, 2, 2]
+  expect choice.usage.copies == [0, 1, 0]
+}
+
+test "no price is high enough to run through a clear or a solid pixel" {
+  palette = [clear, gray(9, 1), gray(9, 254), gray(9)]
+  (around, index) = each((1, 0), (2, 3), (0, 3), (3, 0))
+  var pixels = List.filled(18, palette[around])
+  pixels[13] = palette[index]
+  prices = flat_prices(palette, 1e9, 1e9)
+  choice = choose(Picture { width: 9, height: 2, pixels }, palette, prices, usual_backgrounds)
+  expect choice.indexes[13] == index
+}
+
+// Ten entries, so that they take two groups of lanes.
+const mixed_palette = [
+  clear,
+  gray(200, 3),
+  gray(0, 3),
+  rgba(90, 20, 20, 128),
+  rgba(80, 30, 20, 131),
+  gray(10),
+  gray(11),
+  gray(13),
+  rgba(10, 14, 10, 255),
+  rgba(14, 10, 12, 255),
+]
+
+type Entry = u8 where it < 10
+
+fn plain_error(pixels: [Color], indexes: [u8]) -> Int {
+  var total = 0
+  for x, wanted in pixels {
+    got = mixed_palette[indexes[x]]
+    is_banned = wanted.alpha is 0 | 255 and got.alpha != wanted.alpha
+    total += if is_banned { 1 << 40 } else { looks.squared_error(wanted, got, usual_backgrounds) }
+  }
+
+  total
+}
+
+// The cheapest path when every step has one price, found by trying every step from every pixel. A
+// run here has a literal of its own, so the real search has to do at least as well.
+fn plain_cheapest(row: [Color], above: [u8], price: Int) -> Int {
+  var cheapest = List.filled(row.size + 1, 1 << 50)
+  cheapest[0] = 0
+  for start in 0..row.size {
+    for end in start + 1..=row.size {
+      var options = List<(Int, List<u8>)>()
+      for index in 0..mixed_palette.size {
+        if end - start == 1 { options.push((price, [u8(index)])) }
+        if end - start >= 4 {
+          options.push((2 * price, List.filled(end - start, u8(index))))
+        }
+      }
+
+      for shift in -1..=1 {
+        if end - start >= 3 and above.slice(start + shift, end + shift) is some(copied) {
+          options.push((price, copied.list()))
+        }
+      }
+
+      for (cost, indexes) in options {
+        total = cheapest[start] + cost + plain_error(row[start..end], indexes)
+        cheapest[end] = min(cheapest[end], total)
+      }
+    }
+  }
+
+  cheapest[row.size]
+}
+
+test "no plain path is cheaper than the one that's found" (entries: [Entry; 20], price: u8) {
+  pixels = entries.map(entry => mixed_palette[entry])
+  prices = flat_prices(mixed_palette, F32(price), F32(price))
+  image = Picture { width: 10, height: 2, pixels }
+  Choice { indexes, usage } = choose(image, mixed_palette, prices, usual_backgrounds)
+  steps = usage.literals.sum() + usage.runs + usage.copies.sum()
+  plain =
+    plain_cheapest(pixels[..10], [], price) + plain_cheapest(pixels[10..], indexes[..10], price)
+  expect plain_error(pixels, indexes) + steps * price <= plain
+}
