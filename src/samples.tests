@@ -1,6 +1,6 @@
 // Pictures for the tests of several modules.
 
-import ./picture { Color, Picture, clear, rgba }
+import ./picture { Color, Picture, Side, clear, rgba }
 
 pub type SmallSide = Int where 1 <= it <= 12
 
@@ -22,4 +22,15 @@ pub fn painted(width: SmallSide, height: SmallSide, paints: [Paint]) -> Picture 
   }
 
   Picture { width, height, pixels }
+}
+
+// A solid disc of smooth color with a little grain, which fades out to a clear margin.
+pub fn badge(side: Side) -> Picture {
+  pixels = List.filled_by(side * side, i => {
+    (x, y) = (i % side * 255 / side, i / side * 255 / side)
+    from_center = ((x - 128) * (x - 128) + (y - 128) * (y - 128)).isqrt()
+    rgba(u8(x / 2 + i * i % 7), u8(y / 2), 200, u8(((120 - from_center) * 6).clamp(0, 255)))
+  })
+
+  Picture { width: side, height: side, pixels }
 }

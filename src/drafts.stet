@@ -1,0 +1,103 @@
+// Makes one version of a sticker, from a starting palette and a price for each bit.
+
+import ./looks { Backgrounds, Level }
+import ./palette { Tally }
+import ./picture { Color, Picture }
+import ./png/encode { Indexed }
+import ./rows { Prices, Usage }
+
+pub data Draft { file: List<u8>, error: Level }
+
+const rounds = 3
+
+// `bit_price` is how much squared error a saved bit is worth.
+pub fn make(image: Picture, palette: [Color], bit_price: F64, backgrounds: Backgrounds) -> Draft {
+  indexed = quantize(image, palette, bit_price, backgrounds)
+  pixels = indexed.indexes.map(index => indexed.palette[index])
+  Draft {
+    file: encode.encode_indexed(indexed),
+    error: looks.errors(image.pixels, pixels, backgrounds).average,
+  }
+}
+
+// The rows and the palette take turns. Entries that form runs get cheaper, and move to the middle
+// of the pixels that they were given. Those that don't get dearer, until no pixel uses them.
+pub fn quantize(
+  image: Picture,
+  start: [Color],
+  bit_price: F64,
+  backgrounds: Backgrounds,
+) -> Indexed {
+  var colors = start.list(), indexes = List<u8>()
+  var usage = Usage {
+    literals: List.filled(start.size, 1),
+    runs: start.size,
+    copies: [start.size; 3],
+  }
+
+  for _ in 0..rounds {
+    choice = rows.choose(image, colors, prices_for(usage, image.width, bit_price), backgrounds)
+    (indexes, usage) = (choice.indexes, choice.usage)
+    colors = recenter(image.pixels, colors, edit indexes, edit usage.literals, backgrounds)
+  }
+
+  Indexed { width: image.width, height: image.height, palette: colors, indexes }
+}
+
+// About what a match's length takes, beyond saying that it's a match.
+const length_bits = 5.0
+
+// About what an entry takes in the palette and the Huffman code. Its literals share that cost.
+const entry_bits = 32.0
+
+// Estimates the bits that each step would take, under a Huffman code for the last round's steps.
+fn prices_for(usage: Usage, width: Size, bit_price: F64) -> Prices {
+  steps = F64(usage.literals.sum() + usage.runs + usage.copies.sum())
+  distance_bits = max(F64(width).log2().floor() - 1.0, 0.0)
+
+  // The three copies' distances nearly always share a symbol.
+  copy_price = price_of(usage.copies.sum(), steps, length_bits + distance_bits, bit_price)
+  Prices {
+    literals: usage.literals.map(
+      count => price_of(count, steps, entry_bits / F64(count + 1), bit_price)
+    ),
+    run: price_of(usage.runs, steps, length_bits, bit_price),
+    copies: [copy_price; 3],
+  }
+}
+
+fn price_of(count: Int, steps: F64, extra_bits: F64, bit_price: F64) -> F32 {
+  F32((max((steps / (F64(count) + 0.5)).log2(), 1.0) + extra_bits) * bit_price)
+}
+
+// Returns the entries that are in use, each moved to suit its pixels, and renumbers `indexes` and
+// `literals` to match. A clear entry stays clear and a solid one solid. They come out in order of
+// alpha, which is how a PNG file holds them most cheaply.
+fn recenter(
+  pixels: [Color],
+  colors: [Color],
+  edit indexes: [u8],
+  edit literals: List<Int>,
+  backgrounds: Backgrounds,
+) -> List<Color> {
+  var tallies = List.filled(colors.size, Tally())
+  for i, color in pixels { tallies[indexes[i]].add(color, 1) }
+  var kept = List<(Int, Color)>()
+  for index, tally in tallies {
+    if tally.pixels == 0 { continue }
+    alpha = if colors[index].opacity() == :translucent {
+      tally.mean_alpha()
+    } else {
+      colors[index].alpha
+    }
+
+    kept.push((index, tally.best_color(alpha, backgrounds)))
+  }
+
+  kept.sort_by(((_, color)) => color.alpha)
+  var renumbered = [u8(0); 256]
+  for new_index, entry in kept { renumbered[entry.0] = u8(new_index) }
+  for edit index in indexes { index = renumbered[index] }
+  literals = kept.map(entry => literals[entry.0])
+  kept.map(entry => entry.1)
+}
