@@ -1,0 +1,72 @@
+// Looks for the draft with the least error that meets the artist's limits.
+
+import parallel
+import ./drafts { Draft }
+import ./looks { Backgrounds, Level }
+import ./palette
+import ./picture { Color, Picture }
+import ./png/encode
+
+pub data Limits { cap: Int, max_error: Level } where max_error >= 0
+
+// `smallest` is the size of the smallest draft that was within the error limit.
+pub data Refused { smallest: Int }
+
+// A large palette sheds entries as bits get dearer, so these can be far apart.
+const palette_sizes: [Size; 4] = [4, 16, 64, 256]
+
+// The prices of a bit that are tried, by step. The first is 0, and the rest run from 1/8 to 2^18.
+const price_steps = 256
+
+fn bit_price(step: Int) -> F64 {
+  if step == 0 { 0.0 } else { (F64(step) / 12.0 - 3.0).exp2() }
+}
+
+pub fn best_draft(image: Picture, limits: Limits, backgrounds: Backgrounds) -> Draft fails Refused {
+  claim if succeeds {
+    result.file.size <= limits.cap and result.error <= limits.max_error
+  }
+
+  claim if fails Refused(refusal) { refusal.smallest > limits.cap }
+
+  palettes = palette.palettes(image.pixels, palette_sizes, backgrounds)
+  tried = parallel.map(palettes, colors => try_prices(image, colors, limits, backgrounds)).flatten()
+  good_enough = tried.filter(draft => draft.error <= limits.max_error)
+  fitting = good_enough.filter(draft => draft.file.size <= limits.cap)
+  if fitting.min_by(draft => (draft.error, draft.file.size)) is some(best) { return best }
+
+  // Some pictures have too many colors for any palette, and yet are small enough as they are.
+  exact = Draft { file: encode.encode_full_color(image), error: 0 }
+  if exact.file.size <= limits.cap { return exact }
+  var smallest = exact.file.size
+  for draft in good_enough { smallest = min(smallest, draft.file.size) }
+  fail Refused { smallest }
+}
+
+// Bisects for the lowest price that meets both limits, and returns each draft that it made.
+//
+// Until a draft meets both, only the error limit steers this. So a refusal has tried the same
+// drafts whatever the cap was, and a sticker is accepted exactly when the cap is at least the size
+// that a refusal names.
+fn try_prices(
+  image: Picture,
+  colors: [Color],
+  limits: Limits,
+  backgrounds: Backgrounds,
+) -> List<Draft> {
+  var tried = List<Draft>(), low = 0, high = price_steps
+  while low < high {
+    // Step 0 goes first, since it often settles the matter: it fits, or even it has too much error.
+    step = if tried.is_empty() { 0 } else { (low + high) / 2 }
+    draft = drafts.make(image, colors, bit_price(step), backgrounds)
+    if draft.error <= limits.max_error and draft.file.size > limits.cap {
+      low = step + 1
+    } else {
+      high = step
+    }
+
+    tried.push(draft)
+  }
+
+  tried
+}
