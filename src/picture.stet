@@ -17,7 +17,11 @@ pub data Picture { width: Side, height: Side, pixels: List<Color> }
 pub type Opacity = clear | translucent | solid
 
 pub fn Color.opacity(self) -> Opacity {
-  match @alpha { 0 => :clear; 255 => :solid; else => :translucent }
+  match @alpha {
+    0 => :clear
+    255 => :solid
+    else => :translucent
+  }
 }
 
 // Whether a pixel of the first kind may be drawn with a color of the second.
