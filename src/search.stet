@@ -29,18 +29,22 @@ pub fn best_draft(image: Picture, limits: Limits, backgrounds: Backgrounds) -> D
 
   claim if fails Refused(refusal) { refusal.smallest > limits.cap }
 
-  palettes = palette.palettes(image.pixels, palette_sizes, backgrounds)
-  tried = parallel.map(palettes, colors => try_prices(image, colors, limits, backgrounds)).flatten()
-  good_enough = tried.filter(draft => draft.error <= limits.max_error)
+  // A sticker that fits in full color has no need to lose anything, so that's a draft too.
+  (exact, tried) = parallel.both_complete(
+    () => Draft { file: encode.encode_full_color(image), error: 0 },
+    () => try_palettes(image, limits, backgrounds),
+  )
+
+  good_enough = tried.filter(draft => draft.error <= limits.max_error) + [exact]
   fitting = good_enough.filter(draft => draft.file.size <= limits.cap)
   if fitting.min_by(draft => (draft.error, draft.file.size)) is some(best) { return best }
+  smallest = good_enough.min_by(draft => draft.file.size) else never
+  fail Refused { smallest: smallest.file.size }
+}
 
-  // Some pictures have too many colors for any palette, and yet are small enough as they are.
-  exact = Draft { file: encode.encode_full_color(image), error: 0 }
-  if exact.file.size <= limits.cap { return exact }
-  var smallest = exact.file.size
-  for draft in good_enough { smallest = min(smallest, draft.file.size) }
-  fail Refused { smallest }
+fn try_palettes(image: Picture, limits: Limits, backgrounds: Backgrounds) -> List<Draft> {
+  palettes = palette.palettes(image.pixels, palette_sizes, backgrounds)
+  parallel.map(palettes, colors => try_prices(image, colors, limits, backgrounds)).flatten()
 }
 
 // Bisects for the lowest price that meets both limits, and returns each draft that it made.

@@ -14,8 +14,8 @@ fn smallest_size(image: Picture, cap: Int, max_error: Level) -> Int {
 
 test "a larger cap is spent on less error" {
   tight = best(badge(32), 500, 30)
-  loose = best(badge(32), 1000, 30)
-  expect 450 < tight.file.size <= 500 and 900 < loose.file.size <= 1000
+  loose = best(badge(32), 750, 30)
+  expect 450 < tight.file.size <= 500 and 675 < loose.file.size <= 750
   expect loose.error < tight.error
 }
 
@@ -36,8 +36,8 @@ test "the size that a refusal names is the lowest cap that's accepted" (
   expect best(image, smallest, limit).file.size <= smallest
 }
 
-test "a picture that no palette suits is kept in full color, if that fits" {
+test "a picture that fits in full color loses nothing, whatever error is allowed" {
   pixels = List.filled_by(32 * 32, i => rgba(u8(i % 32 * 8), u8(i / 32 * 8), 0, 255))
   image = Picture { width: 32, height: 32, pixels }
-  expect decode(best(image, 200, 1).file) == image
+  expect decode(best(image, each(200, 5000), each(1, 50)).file) == image
 }
