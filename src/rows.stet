@@ -4,8 +4,9 @@
 // before it, and a copy from the row above. A step costs its pixels' squared errors, plus its price
 // for the bits that it takes. Every entry of the palette is followed at once, in vector lanes.
 
+import parallel
 import ./looks { Backgrounds }
-import ./picture { Color, Opacity, Picture }
+import ./picture { Color, Opacity, Picture, Side }
 
 // A copy reads from straight above, or from one pixel to either side, to follow slanted edges.
 pub const copy_shifts = [0, -1, 1]
@@ -18,26 +19,56 @@ pub data Usage { literals: List<Int>, runs: Int = 0, copies: [Int; 3] = [0; 3] }
 
 pub data Choice { indexes: List<u8>, usage: Usage }
 
+// A picture with more pixels than this is cut into bands, which are searched on all cores. A band's
+// first row can't copy from above, so an ordinary sticker is left whole.
+const usual_band_size = 1 << 18
+
 // The palette needs an entry that each pixel may become.
 pub fn choose(
   image: Picture,
   palette: [Color],
   prices: Prices,
   backgrounds: Backgrounds,
+  band_size: Size = usual_band_size,
 ) -> Choice {
   require 1 <= palette.size <= 256, prices.literals.size == palette.size
 
+  bands = image.pixels.chunks(max(band_size / image.width, 1) * image.width).list()
+  var whole = Choice { indexes: [], usage: Usage { literals: List.filled(palette.size, 0) } }
+  for part in parallel.map(
+    bands,
+    band => choose_band(band, image.width, palette, prices, backgrounds),
+  ) {
+    whole.indexes.extend(part.indexes)
+    whole.usage.add(part.usage)
+  }
+
+  whole
+}
+
+fn Usage.add(edit self, other: Usage) {
+  for index, count in other.literals { @literals[index] += count }
+  for which, count in other.copies { @copies[which] += count }
+  @runs += other.runs
+}
+
+fn choose_band(
+  pixels: [Color],
+  width: Side,
+  palette: [Color],
+  prices: Prices,
+  backgrounds: Backgrounds,
+) -> Choice {
   var groups = groups_of(palette, prices, backgrounds)
-  var steps = List.filled(image.width, Step { kind: :literal, start: 0, last_index: 0 })
-  var indexes = List.filled(image.pixels.size, u8(0))
+  var steps = List.filled(width, Step { kind: :literal, start: 0, last_index: 0 })
+  var indexes = List.filled(pixels.size, u8(0))
   var usage = Usage { literals: List.filled(palette.size, 0) }
   clear_groups = (palette.find_last_where(color => color.alpha == 0) else 0) / lanes + 1
-  for start in 0..image.pixels.size by image.width {
-    end = start + image.width
-    above = indexes[max(start - image.width, 0)..start].list()
-    search = Search { prices, backgrounds, clear_groups }
-    search.find_steps(image.pixels[start..end], above, edit groups, edit steps)
-    follow_back(steps, above, edit indexes[start..end], edit usage)
+  search = Search { prices, backgrounds, clear_groups }
+  for start in 0..pixels.size by width {
+    above = indexes[max(start - width, 0)..start].list()
+    search.find_steps(pixels[start..start + width], above, edit groups, edit steps)
+    follow_back(steps, above, edit indexes[start..start + width], edit usage)
   }
 
   Choice { indexes, usage }
@@ -225,11 +256,7 @@ inline fn extend_runs(edit groups: [Group], x: i32, settled: F32, run_price: F32
     }
   }
 
-  var lane = 0
-  for k in 1..lanes {
-    lane = if lowest[k] < lowest[lane] { k } else { lane }
-  }
-
+  lane = lowest_lane(lowest)
   best = groups[lowest_group[lane]]
   last_index = u8(lowest_group[lane] * lanes + lane)
   if best.run[lane] <= best.stretches[0][lane] {
@@ -237,6 +264,25 @@ inline fn extend_runs(edit groups: [Group], x: i32, settled: F32, run_price: F32
   } else {
     (lowest[lane], Step { kind: :literal, start: x, last_index })
   }
+}
+
+// Finds the first of the lowest values, with no branches.
+inline fn lowest_lane(values: Lanes) -> Int {
+  var least = copy values
+  for level in 0..3 {
+    var other = [F32(0); lanes]
+    for k in 0..lanes { other[k] = least[k ^ (1 << level)] }
+    for k in 0..lanes {
+      least[k] = if other[k] < least[k] { other[k] } else { least[k] }
+    }
+  }
+
+  var found = u32(0)
+  for k in 0..lanes {
+    found |= if values[k] == least[k] { u32(1) << k } else { 0 }
+  }
+
+  found.trailing_zeros()
 }
 
 inline fn Copying.extend(edit self, x: i32, error: F32, settled: F32, price: F32) {

@@ -114,3 +114,11 @@ test "no plain path is cheaper than the one that's found" (entries: [Entry; 20],
     plain_cheapest(pixels[..10], [], price) + plain_cheapest(pixels[10..], indexes[..10], price)
   expect plain_error(pixels, indexes) + steps * price <= plain
 }
+
+test "bands are joined in order, and each starts afresh" {
+  palette = [gray(10), gray(200)]
+  indexes: List<u8> = [0, 1, 0, 0, 1, 0, 0, 1, 0, 0, 1, 0, 1, 1, 0]
+  image = Picture { width: 3, height: 5, pixels: indexes.map(index => palette[index]) }
+  choice = choose(image, palette, flat_prices(palette, 9.0, 9.0), usual_backgrounds, band_size: 7)
+  expect choice == Choice { indexes, usage: Usage { literals: [5, 4], copies: [2, 0, 0] } }
+}

@@ -1,5 +1,6 @@
 // Writes a zlib stream, with the cheapest sequence of literals and matches that it can find.
 
+import parallel
 import cursor/low_bits { Writer }
 import ./blocks { Counts, Length, Match, Token, max_distance, max_match, min_match }
 import ./matches { Matches }
@@ -12,12 +13,16 @@ const cost_per_bit = 16
 pub fn deflate(bytes: [u8], stride: Size, block_size: Size = usual_block_size) -> List<u8> {
   require block_size > 0
 
-  var writer = Writer.append_to([0x78, 0xda])
-  for start in 0..max(bytes.size, 1) by block_size {
+  parsed = parallel.filled_by(max(bytes.size, 1).ceil_div(block_size), number => {
+    start = number * block_size
     end = min(start + block_size, bytes.size)
     history = min(start, max_distance)
-    found = matches.find(bytes[start - history..end], history, stride)
-    blocks.write_block(edit writer, parse(bytes[start..end], found), end == bytes.size)
+    parse(bytes[start..end], matches.find(bytes[start - history..end], history, stride))
+  })
+
+  var writer = Writer.append_to([0x78, 0xda])
+  for number, tokens in parsed {
+    blocks.write_block(edit writer, tokens, number == parsed.size - 1)
   }
 
   concat([writer.finish(), symbols.adler32(bytes).be_bytes()])
