@@ -12,8 +12,8 @@ pub data Limits { cap: Int, max_error: Level } where max_error >= 0
 // `smallest` is the size of the smallest draft that was within the error limit.
 pub data Refused { smallest: Int }
 
-// A large palette sheds entries as bits get dearer, so these can be far apart.
-const palette_sizes: [Size; 4] = [4, 16, 64, 256]
+// A large palette sheds entries as bits get dearer, but starting smaller often does better still.
+const palette_sizes: [Size; 6] = [4, 16, 32, 64, 128, 256]
 
 // The prices of a bit that are tried, by step. The first is 0, and the rest run from 1/8 to 2^18.
 const price_steps = 256
