@@ -8,6 +8,8 @@ import parallel
 import settings { SizeBase }
 import system
 import ./looks { Backgrounds, Level, Rgb, usual_backgrounds }
+import ./picture { Picture }
+import ./png/chunks
 import ./png/decode { decode }
 import ./search { Limits }
 import ./sticker { Sticker }
@@ -62,11 +64,7 @@ type Failure = refused(Text) | bad_input(Text) | write_failed(Text)
 
 fn run(options: Options) {
   source = options.sticker.path()
-  file = io.read(source) catch e { fail Failure.bad_input("{e.unquoted()}") }
-  original = decode(file) catch problem {
-    fail Failure.bad_input("{options.sticker}: {problem.message}")
-  }
-
+  original = read_picture(source, "{options.sticker}")
   limits = Limits { cap: options.cap.bytes, max_error: options.max_error }
   backgrounds = Backgrounds {
     light: background(options.light, usual_backgrounds.light),
@@ -83,6 +81,19 @@ fn run(options: Options) {
   }
 
   print_summary(outputs, "{options.folder}", fitted, limits)
+}
+
+fn read_picture(source: Path, name: Str) -> Picture {
+  file = io.read(source) catch e { fail Failure.bad_input("{e.unquoted()}") }
+  (image, has_profile) = (decode(file), chunks.has_color_profile(file)) catch problem {
+    fail Failure.bad_input("{name}: {problem.message}")
+  }
+
+  if has_profile {
+    tell("{name}: its color profile is dropped, and its colors are taken as sRGB")
+  }
+
+  image
 }
 
 fn refusal_text(smallest: Int, limits: Limits) -> Text {
@@ -133,9 +144,14 @@ fn print_summary(outputs: [Output; 3], folder: Str, fitted: Sticker, limits: Lim
   Console.print("previews: {start}{light.name} {start}{dark.name}")
 }
 
-// Prints the message on standard error, with any control characters escaped, and returns the code.
+// Prints the message on standard error, with any control characters escaped.
+fn tell(message: Str) {
+  io.print_error("fit-sticker: {system.unquoted_line(message)}")
+}
+
 fn report(exit_code: u8, message: Str) -> u8 {
-  io.report(exit_code, "fit-sticker: {system.unquoted_line(message)}")
+  tell(message)
+  exit_code
 }
 
 fn main() -> u8 {

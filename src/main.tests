@@ -1,4 +1,5 @@
 // These tests run the real main on a simulated machine.
+import crc
 import server/scenarios {
   CommandResult, check_concurrent, read_file_bytes, run_command, set_disk_fault, write_file,
 }
@@ -86,6 +87,18 @@ test "bad input and bad options exit with 2" with scenarios {
 
     expect run_command("dot.png out --cap 9K --dark #0008")
       == failure(2, "--dark: has to be a solid color (see --help)")
+  })
+}
+
+test "it warns that a color profile is dropped" with scenarios {
+  with_tool(() => {
+    plain = file_at("dot.png")
+    profile = concat([[0, 0, 0, 0], "iCCP", crc.crc32(0, "iCCP").be_bytes()])
+    write_file("p3.png", concat([plain[..33], profile, plain[33..]]))
+    expect run_command("p3.png out --cap 9K").stderr
+      == "fit-sticker: p3.png: its color profile is dropped, and its colors are taken as sRGB\n"
+
+    expect not chunks.has_color_profile(file_at("out/p3.png"))
   })
 }
 

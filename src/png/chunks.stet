@@ -33,6 +33,7 @@ pub data Contents {
   palette: List<Color> = [],
   clear_samples: List<u16> = [],  // The one gray or RGB color that stands for clear, if any.
   stream: List<u8> = [],
+  has_color_profile: Bool = false,
 }
 
 pub fn read_contents(file: [u8]) -> Contents fails Unreadable {
@@ -47,12 +48,17 @@ pub fn read_contents(file: [u8]) -> Contents fails Unreadable {
       "IDAT" => contents.stream.extend(chunk.body)
       "PLTE" => contents.add_palette(chunk.body)
       "tRNS" => contents.add_transparency(chunk.body)
+      "iCCP" | "cICP" => contents.has_color_profile = true
       "acTL" => fail Unreadable.animated
 
       // A name that starts with a capital marks a chunk that can't be skipped.
       else => if chunk.name.first() is some('A'..='Z') { fail Unreadable.unknown_chunk }
     }
   }
+}
+
+pub fn has_color_profile(file: [u8]) -> Bool fails Unreadable {
+  read_contents(file).has_color_profile
 }
 
 data Chunk { name: [u8], body: [u8] }
