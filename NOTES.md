@@ -3,7 +3,8 @@
 ## Open questions
 - **What does the error limit measure?** SPEC.md doesn't say. Here it limits an average over the
   pixels that aren't fully clear, and not the worst single pixel. README.md has the formula.
-- **Which format does the chat service take?** Still PNG is assumed, both in and out.
+- **Which format does the chat service take?** Still PNG is assumed, both in and out. The result
+  has a palette, unless full color fits and does better. An animated PNG is turned away with exit code 2.
 
 ## Rules that must always hold
 1. A sticker that I'm given is never larger than my cap.
@@ -13,3 +14,13 @@
 5. If my sticker is refused, nothing is written, and I'm told a size that the command can really reach.
 6. The previews show the sticker that I was given.
 7. My original is never overwritten, and a damaged file gets a message and not a crash.
+
+## Other rules
+- A sticker of exactly the cap's size counts as under it.
+- A translucent pixel may become fully clear or fully solid.
+- Every still PNG is read. Sixteen-bit channels are rounded to eight before anything else is done.
+- Colors are taken as sRGB. Color profiles, gamma and all other metadata are dropped, and a profile gets a warning.
+- FOLDER is made if it's missing, and an earlier run's files in it are replaced. A refusal leaves them as they were.
+- The previews are written before the sticker, each file whole or not at all. After exit code 3, they may be newer than it.
+- The same picture and options give the same bytes, on any number of cores.
+- There's no limit on a picture's size. Time and memory grow with its pixels: 4096 × 4096 takes about 45 s and 500 MB.
