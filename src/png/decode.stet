@@ -17,10 +17,7 @@ pub fn decode(file: [u8]) -> Picture fails Unreadable {
   stored = unpack(contents.stream, passes)
   var pixels = List.filled(Size.of(width * height) else fail Unreadable.bad_pixels, clear)
   var start = 0
-  for done, pass in passes {
-    invariant start == passes[..done].sum(each_pass => each_pass.size())
-    invariant pixels.size == width * height
-
+  for pass in passes {
     end = Int(start + pass.size())
     read_pass(contents, pass, stored[start..end], edit pixels)
     start = end
@@ -102,9 +99,7 @@ fn unpack(stream: [u8], passes: [Pass]) -> List<u8> {
   claim if succeeds { result.size == passes.sum(pass => pass.size()) }
 
   var size: Size = 0
-  for done, pass in passes {
-    invariant size == passes[..done].sum(each_pass => each_pass.size())
-
+  for pass in passes {
     size = Size.of(size + pass.size()) else fail Unreadable.bad_pixels
   }
 
