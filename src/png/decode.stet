@@ -2,7 +2,6 @@
 
 must not panic
 
-import arrays
 import ./chunks { Contents, Depth, Header, Unreadable }
 import ./format { Filter }
 import /src/picture { Color, Picture, Side, clear, rgba }
@@ -124,12 +123,13 @@ fn color_at(contents: Contents, row: [u8], column: Size) -> Color {
   require column < 1 << 31, (column + 1) * bits_per_pixel(contents.header) <= 8 * row.size
 
   Header { depth, color_type, .. } = contents.header
-  var samples = [u16(0); 4]
+  var samples = [u16(0); 4], levels = [u8(0); 4]
   for channel in 0..color_type.channels {
     samples[channel] = sample_at(row, column * color_type.channels + channel, depth)
+    levels[channel] = to_eight_bits(samples[channel], depth)
   }
 
-  [first, second, third, fourth] = arrays.map(samples, sample => to_eight_bits(sample, depth))
+  [first, second, third, fourth] = levels
   alpha: u8 = if contents.clear_samples == samples[..color_type.channels] { 0 } else { 255 }
   match color_type {
     :indexed => contents.palette.get(samples[0]) else fail Unreadable.bad_palette
