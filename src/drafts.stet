@@ -6,20 +6,15 @@ import ./picture { Color, Picture }
 import ./png/encode { Indexed }
 import ./rows { Prices, Usage }
 
-pub data Draft { file: List<u8>, error: Level }
-
 const rounds = 3
 
-// `bit_price` is how much squared error a saved bit is worth.
-pub fn make(image: Picture, palette: [Color], bit_price: F64, backgrounds: Backgrounds) -> Draft {
-  indexed = quantize(image, palette, bit_price, backgrounds)
+pub fn error_of(image: Picture, indexed: Indexed, backgrounds: Backgrounds) -> Level {
   pixels = indexed.indexes.map(index => indexed.palette[index])
-  Draft {
-    file: encode.encode_indexed(indexed),
-    error: looks.errors(image.pixels, pixels, backgrounds).average,
-  }
+  looks.errors(image.pixels, pixels, backgrounds).average
 }
 
+// `bit_price` is how much squared error a saved bit is worth.
+//
 // The rows and the palette take turns. Entries that form runs get cheaper, and move to the middle
 // of the pixels that they were given. Those that don't get dearer, until no pixel uses them.
 pub fn quantize(

@@ -9,11 +9,11 @@ fn palette_for(image: Picture, size: Size) -> List<Color> {
 test "a higher price for bits gives a smaller file with more error" {
   image = badge(40)
   colors = palette_for(image, 64)
-  [fine, medium, coarse] =
-    [0.0, 100.0, 3000.0].map(price => make(image, colors, price, usual_backgrounds)) else never
-
-  expect fine.file.size > medium.file.size > coarse.file.size
-  expect fine.error < medium.error < coarse.error
+  made = [0.0, 100.0, 3000.0].map(price => quantize(image, colors, price, usual_backgrounds))
+  sizes = made.map(indexed => encode.encode_indexed(indexed).size)
+  errors = made.map(indexed => error_of(image, indexed, usual_backgrounds))
+  expect sizes[0] > sizes[1] > sizes[2]
+  expect errors[0] < errors[1] < errors[2]
 }
 
 test "an entry that isn't worth its bits is dropped, and the one that's left moves over" {

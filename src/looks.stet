@@ -1,6 +1,6 @@
 // How a picture looks on the chat's backgrounds, and how far one picture looks from another.
 
-import ./picture { Color, Picture, rgba }
+import ./picture { Color, Picture, clear, rgba }
 
 pub data Rgb { red: u8, green: u8, blue: u8 }
 
@@ -43,6 +43,19 @@ pub fn flatten(image: Picture, background: Rgb) -> Picture {
   })
 
   Picture { width: image.width, height: image.height, pixels }
+}
+
+// Counts the visible pixels that a viewer could tell apart, and stops at `enough`.
+pub fn count_looks(pixels: [Color], backgrounds: Backgrounds, enough: Size) -> Size {
+  var seen = Set<(Rgb, Rgb)>(), last = clear
+  for color in pixels {
+    if color == last or color.alpha == 0 { continue }
+    last = color
+    _ = seen.add((shown_on(color, backgrounds.light), shown_on(color, backgrounds.dark)))
+    if seen.size >= enough { break }
+  }
+
+  seen.size
 }
 
 type SquaredError = Int where 0 <= it <= total_weight * 255 * 255

@@ -1,5 +1,3 @@
-import ./picture { clear }
-
 fn average(original: [Color], changed: [Color]) -> Text {
   errors(original, changed, usual_backgrounds).average.text()
 }
@@ -30,4 +28,10 @@ test "one wrong step among many pixels isn't rounded away" {
   var changed = copy original
   changed[5].blue = 10
   expect errors(original, changed, usual_backgrounds) == Errors { average: 0.01, worst: 0.48 }
+}
+
+test "colors that look alike on both backgrounds count as one look" {
+  pixels = [clear, gray(100, 1), gray(101, 1), gray(100), gray(101), gray(100)]
+  expect count_looks(pixels, usual_backgrounds, 9) == 3
+  expect count_looks(pixels, usual_backgrounds, 2) == 2
 }

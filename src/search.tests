@@ -41,3 +41,51 @@ test "a picture that fits in full color loses nothing, whatever error is allowed
   image = Picture { width: 32, height: 32, pixels }
   expect decode(best(image, each(200, 5000), each(1, 50)).file) == image
 }
+
+// The plain search, which finishes every draft of every palette. It gives the best draft that fits,
+// if there is one, and the smallest size within the error limit.
+fn plain_search(image: Picture, limits: Limits) -> (Draft?, Int) {
+  var tried = List<Draft>()
+  for colors in palette.palettes(image.pixels, [4, 16, 32, 64, 128, 256], usual_backgrounds) {
+    var low = 0, high = 256
+    while low < high {
+      step = if low == 0 { 0 } else { (low + high) / 2 }
+      indexed = drafts.quantize(image, colors, bit_price(step), usual_backgrounds)
+      file = encode.encode_indexed(indexed)
+      error = looks.errors(image.pixels, decode(file).pixels, usual_backgrounds).average
+      if error <= limits.max_error and file.size > limits.cap {
+        low = step + 1
+      } else {
+        high = step
+      }
+
+      tried.push(Draft { file, error })
+    }
+  }
+
+  tried.push(Draft { file: encode.encode_full_color(image), error: 0 })
+  tried.retain(draft => draft.error <= limits.max_error)
+  smallest = tried.map(draft => draft.file.size).min() else never
+  tried.retain(draft => draft.file.size <= limits.cap)
+  (tried.min_by(draft => (draft.error, draft.file.size)), smallest)
+}
+
+fn expect_plain_answer(image: Picture, cap: Int, max_error: Level) {
+  match plain_search(image, Limits { cap, max_error }) {
+    (some(draft), _) => expect best(image, cap, max_error) == draft
+    (none, smallest) => expect smallest_size(image, cap, max_error) == smallest
+  }
+}
+
+test "a sticker gets the plain search's answer" {
+  expect_plain_answer(badge(20), each(100, 450, 5000), 12)
+}
+
+test "any picture gets the plain search's answer" (
+  width: SmallSide,
+  paints: List<Paint>,
+  cap: u8,
+  max_error: u8,
+) {
+  expect_plain_answer(painted(width, 3, paints), cap, Level.units(Int(max_error) * 20))
+}
