@@ -1,28 +1,34 @@
 // Makes one version of a sticker, from a starting palette and a price for each bit.
 
-import ./looks { Backgrounds, Level }
+import ./canvas { Canvas }
+import ./looks { Backgrounds, ErrorSums, Level }
 import ./palette { Tally }
-import ./picture { Color, Picture }
+import ./picture { Color, clear }
 import ./png/encode { Indexed }
 import ./rows { Prices, Usage }
 
 const rounds = 3
 
-pub fn error_of(image: Picture, indexed: Indexed, backgrounds: Backgrounds) -> Level {
-  pixels = indexed.indexes.map(index => indexed.palette[index])
-  looks.errors(image.pixels, pixels, backgrounds).average
+// Gives `looks.errors`' average, with no need for the whole picture in color.
+pub fn error_of(canvas: Canvas, indexed: Indexed) -> Level {
+  var palette = [clear; 256], colors = [clear; looks.batch_size], sums = ErrorSums {}
+  palette[..indexed.palette.size].copy_from(indexed.palette)
+  for start in 0..indexed.indexes.size by looks.batch_size {
+    indexes = indexed.indexes[start..].first_items(looks.batch_size)
+    for i, index in indexes { colors[i] = palette[index] }
+    original = canvas.image.pixels[start..start + indexes.size]
+    sums.add(original, colors[..indexes.size], canvas.backgrounds)
+  }
+
+  sums.errors().average
 }
 
 // `bit_price` is how much squared error a saved bit is worth.
 //
 // The rows and the palette take turns. Entries that form runs get cheaper, and move to the middle
 // of the pixels that they were given. Those that don't get dearer, until no pixel uses them.
-pub fn quantize(
-  image: Picture,
-  start: [Color],
-  bit_price: F64,
-  backgrounds: Backgrounds,
-) -> Indexed {
+pub fn quantize(canvas: Canvas, start: [Color], bit_price: F64) -> Indexed {
+  (image, backgrounds) = (canvas.image, canvas.backgrounds)
   var colors = start.list(), indexes = List<u8>()
   var usage = Usage {
     literals: List.filled(start.size, 1),

@@ -1,5 +1,6 @@
 // How a picture looks on the chat's backgrounds, and how far one picture looks from another.
 
+import cpu/simd512
 import ./picture { Color, Picture, clear, rgba }
 
 pub data Rgb { red: u8, green: u8, blue: u8 }
@@ -12,14 +13,14 @@ pub const usual_backgrounds = Backgrounds {
 }
 
 // The eye notices an error in green most, and one in blue least.
-pub const channel_weights = [3, 4, 2]
+pub const channel_weights: [u32; 3] = [3, 4, 2]
 pub const total_weight = 9
 
 // An error, in the 255 steps of a color channel. A gray that's off by 3 has an error of 3.
 pub type Level = Decimal(2)
 
 // Blends the sRGB values themselves, as phones and browsers do.
-pub fn shown_on(color: Color, background: Rgb) -> Rgb {
+pub inline fn shown_on(color: Color, background: Rgb) -> Rgb {
   claim if color.alpha == 0 { result == background }
   claim if color.alpha == 255 {
     result == Rgb { red: color.red, green: color.green, blue: color.blue }
@@ -33,7 +34,7 @@ pub fn shown_on(color: Color, background: Rgb) -> Rgb {
 }
 
 fn blend(front: u8, back: u8, alpha: u8) -> u8 {
-  u8((Int(front) * alpha + Int(back) * (255 - alpha) + 127) / 255)
+  u8((u16(front) * alpha + u16(back) * (255 - alpha) + 127) / 255)
 }
 
 pub fn flatten(image: Picture, background: Rgb) -> Picture {
@@ -58,9 +59,9 @@ pub fn count_looks(pixels: [Color], backgrounds: Backgrounds, enough: Size) -> S
   seen.size
 }
 
-type SquaredError = Int where 0 <= it <= total_weight * 255 * 255
+type SquaredError = u32 where it <= total_weight * 255 * 255
 
-fn squared_error_on(background: Rgb, wanted: Color, got: Color) -> SquaredError {
+inline fn squared_error_on(background: Rgb, wanted: Color, got: Color) -> SquaredError {
   a = shown_on(wanted, background)
   b = shown_on(got, background)
   channel_weights[0] * squared_gap(a.red, b.red)
@@ -68,10 +69,13 @@ fn squared_error_on(background: Rgb, wanted: Color, got: Color) -> SquaredError 
     + channel_weights[2] * squared_gap(a.blue, b.blue)
 }
 
-fn squared_gap(a: u8, b: u8) -> u16 { u16((Int(a) - b) * (Int(a) - b)) }
+fn squared_gap(a: u8, b: u8) -> u16 {
+  gap = u16(max(a, b) - min(a, b))
+  gap * gap
+}
 
 // A pixel is judged on whichever background makes it look worse.
-pub fn squared_error(wanted: Color, got: Color, backgrounds: Backgrounds) -> SquaredError {
+pub inline fn squared_error(wanted: Color, got: Color, backgrounds: Backgrounds) -> SquaredError {
   max(
     squared_error_on(backgrounds.light, wanted, got),
     squared_error_on(backgrounds.dark, wanted, got),
@@ -85,16 +89,44 @@ pub data Errors { average: Level, worst: Level }
 pub fn errors(original: [Color], changed: [Color], backgrounds: Backgrounds) -> Errors {
   require original.size == changed.size
 
-  var total = i128(0), worst = 0, visible = 0
-  for i, wanted in original {
-    if wanted.alpha == 0 { continue }
-    error = squared_error(wanted, changed[i], backgrounds)
-    total += error
-    worst = max(worst, error)
-    visible += 1
+  var sums = ErrorSums {}
+  for start in 0..original.size by batch_size {
+    end = min(start + batch_size, original.size)
+    sums.add(original[start..end], changed[start..end], backgrounds)
   }
 
-  Errors { average: level_of(total, max(visible, 1)), worst: level_of(worst, 1) }
+  sums.errors()
+}
+
+// A batch's squared errors add up within 32 bits, which vectors can hold twice as many of.
+pub const batch_size = 256
+
+pub data ErrorSums { total: i128 = 0, worst: Int = 0, visible: Int = 0 }
+
+pub simd fn ErrorSums.add(
+  edit self,
+  original: [Color],
+  changed: [Color],
+  backgrounds: Backgrounds,
+) {
+  require original.size == changed.size, original.size <= batch_size
+
+  simd512.enable()
+  var total = u32(0), worst = u32(0), visible = u32(0)
+  for i, wanted in original {
+    error = if wanted.alpha == 0 { 0 } else { squared_error(wanted, changed[i], backgrounds) }
+    total += error
+    worst = max(worst, error)
+    visible += if wanted.alpha == 0 { 0 } else { 1 }
+  }
+
+  @total += total
+  @worst = max(@worst, worst)
+  @visible += visible
+}
+
+pub fn ErrorSums.errors(self) -> Errors {
+  Errors { average: level_of(@total, max(@visible, 1)), worst: level_of(@worst, 1) }
 }
 
 fn level_of(total: i128, pixels: Size) -> Level {

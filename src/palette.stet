@@ -1,5 +1,6 @@
 // Chooses palettes of colors with transparency.
 
+import ./canvas { Canvas }
 import ./looks { Backgrounds }
 import ./picture { Color, clear, rgba }
 
@@ -8,17 +9,19 @@ import ./picture { Color, clear, rgba }
 //
 // It starts with one cluster of the solid colors and one of the translucent ones, and keeps
 // splitting whichever cluster has the most error on the two backgrounds.
-pub fn palettes(pixels: [Color], sizes: [Size], backgrounds: Backgrounds) -> List<List<Color>> {
+pub fn palettes(canvas: Canvas, sizes: [Size]) -> List<List<Color>> {
   require sizes.is_sorted()
 
-  var swatches = swatches_of(pixels, backgrounds)
+  backgrounds = canvas.backgrounds
+  var swatches = swatches_of(canvas)
   solid_start = swatches.partition_point(swatch => swatch.color.alpha < 255)
   var clusters = List<Cluster>()
   for (start, end) in [(0, solid_start), (solid_start, swatches.size)] {
     if start < end { clusters.push(Cluster(swatches, start, end)) }
   }
 
-  reserved: List<Color> = if pixels.any(color => color.alpha == 0) { [clear] } else { [] }
+  has_clear = canvas.swatches.any(swatch => swatch.color.alpha == 0)
+  reserved: List<Color> = if has_clear { [clear] } else { [] }
   var found = List<List<Color>>(), can_split = true
   for size in sizes {
     while can_split and reserved.size + clusters.size < size {
@@ -80,14 +83,19 @@ type Point = [F64; 6]
 data Swatch { color: Color, pixels: Int, point: Point }
 
 // Returns the visible colors, in order of alpha.
-fn swatches_of(pixels: [Color], backgrounds: Backgrounds) -> List<Swatch> {
-  var visible = pixels.filter(color => color.alpha > 0)
-  visible.sort_by_int(color => {
-    ((Int(color.alpha) * 256 + color.red) * 256 + color.green) * 256 + color.blue
+fn swatches_of(canvas: Canvas) -> List<Swatch> {
+  var visible = canvas.swatches.filter(swatch => swatch.color.alpha > 0)
+  visible.sort_by_int(swatch => {
+    Color { red, green, blue, alpha } = swatch.color
+    ((Int(alpha) * 256 + red) * 256 + green) * 256 + blue
   })
 
-  visible.chunks_by(color => color).map(same => {
-    Swatch { color: same[0], pixels: same.size, point: point_of(same[0], backgrounds) }
+  visible.map(swatch => {
+    Swatch {
+      color: swatch.color,
+      pixels: swatch.pixels,
+      point: point_of(swatch.color, canvas.backgrounds),
+    }
   })
 }
 

@@ -1,9 +1,13 @@
 import ./looks { usual_backgrounds }
+import ./picture { Picture }
 import ./samples { Paint, SmallSide, painted }
 
-fn palette_of(pixels: [Color], size: Size) -> Set<Color> {
-  Set.of(palettes(pixels, [size], usual_backgrounds)[0])
+fn palettes_of(pixels: [Color], sizes: [Size]) -> List<List<Color>> {
+  image = Picture { width: pixels.size, height: 1, pixels }
+  palettes(Canvas(image, usual_backgrounds), sizes)
 }
+
+fn palette_of(pixels: [Color], size: Size) -> Set<Color> { Set.of(palettes_of(pixels, [size])[0]) }
 
 fn gray(level: u8, alpha: u8 = 255) -> Color { rgba(level, level, level, alpha) }
 
@@ -36,5 +40,5 @@ test "colors that only one background tells apart get their own entries" {
 
 test "there are no more palettes once the colors run out" {
   pixels = List.filled_by(5, i => gray(u8(i * 50)))
-  expect palettes(pixels, [2, 4, 8, 16], usual_backgrounds).map(found => found.size) == [2, 4, 5]
+  expect palettes_of(pixels, [2, 4, 8, 16]).map(found => found.size) == [2, 4, 5]
 }

@@ -7,6 +7,11 @@ pub const clear = Color { red: 0, green: 0, blue: 0, alpha: 0 }
 
 pub fn rgba(red: u8, green: u8, blue: u8, alpha: u8) -> Color { Color { red, green, blue, alpha } }
 
+// Has red in its lowest byte, and alpha in its highest.
+pub inline fn Color.packed(self) -> u32 {
+  u32(@red) | (u32(@green) << 8) | (u32(@blue) << 16) | (u32(@alpha) << 24)
+}
+
 // This is the range that PNG allows.
 pub type Side = Int where 1 <= it < 1 << 31
 

@@ -1,6 +1,7 @@
 // Looks for the draft with the least error that meets the artist's limits.
 
 import parallel
+import ./canvas { Canvas }
 import ./drafts
 import ./looks { Backgrounds, Level }
 import ./palette
@@ -54,10 +55,9 @@ fn try_palettes(
   backgrounds: Backgrounds,
 ) -> List<Draft> {
   if fewest_colors > encode.max_colors { return [] }
-  palettes = palette.palettes(image.pixels, palette_sizes, backgrounds)
-    .filter(colors => colors.size >= fewest_colors)
-
-  parallel.map(palettes, colors => try_prices(image, colors, limits, backgrounds)).flatten()
+  canvas = Canvas(image, backgrounds)
+  palettes = palette.palettes(canvas, palette_sizes).filter(colors => colors.size >= fewest_colors)
+  parallel.map(palettes, colors => try_prices(canvas, colors, limits)).flatten()
 }
 
 // Bisects for the lowest price that meets both limits, and returns each draft that was within the
@@ -66,17 +66,12 @@ fn try_palettes(
 // Until a draft meets both, only the error limit steers this. So a refusal has tried the same
 // drafts whatever the cap was, and a sticker is accepted exactly when the cap is at least the size
 // that a refusal names.
-fn try_prices(
-  image: Picture,
-  colors: [Color],
-  limits: Limits,
-  backgrounds: Backgrounds,
-) -> List<Draft> {
+fn try_prices(canvas: Canvas, colors: [Color], limits: Limits) -> List<Draft> {
   // Step 0 goes first, since it often settles the matter: it fits, or even it has too much error.
   var good_enough = List<Draft>(), low = 0, high = price_steps, step = 0
   while low < high {
-    indexed = drafts.quantize(image, colors, bit_price(step), backgrounds)
-    error = drafts.error_of(image, indexed, backgrounds)
+    indexed = drafts.quantize(canvas, colors, bit_price(step))
+    error = drafts.error_of(canvas, indexed)
     if error > limits.max_error {
       high = step
     } else {

@@ -45,12 +45,13 @@ test "a picture that fits in full color loses nothing, whatever error is allowed
 // The plain search, which finishes every draft of every palette. It gives the best draft that fits,
 // if there is one, and the smallest size within the error limit.
 fn plain_search(image: Picture, limits: Limits) -> (Draft?, Int) {
+  canvas = Canvas(image, usual_backgrounds)
   var tried = List<Draft>()
-  for colors in palette.palettes(image.pixels, [4, 16, 32, 64, 128, 256], usual_backgrounds) {
+  for colors in palette.palettes(canvas, [4, 16, 32, 64, 128, 256]) {
     var low = 0, high = 256
     while low < high {
       step = if low == 0 { 0 } else { (low + high) / 2 }
-      indexed = drafts.quantize(image, colors, bit_price(step), usual_backgrounds)
+      indexed = drafts.quantize(canvas, colors, bit_price(step))
       file = encode.encode_indexed(indexed)
       error = looks.errors(image.pixels, decode(file).pixels, usual_backgrounds).average
       if error <= limits.max_error and file.size > limits.cap {

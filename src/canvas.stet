@@ -1,0 +1,35 @@
+// A picture with its different colors numbered, so that work on a color is only done once.
+
+import ./looks { Backgrounds }
+import ./numbering { Numbering }
+import ./picture { Color, Picture }
+
+// One of the picture's colors, and how many pixels have it.
+pub data Swatch { color: Color, pixels: Int }
+
+pub type Canvas {
+  pub readonly image: read Picture,
+  pub readonly backgrounds: Backgrounds,
+  pub readonly swatches: List<Swatch>,
+  pub readonly numbers: List<u32>,  // Each pixel's position in `swatches`.
+}
+
+pub fn Canvas.new(image: Picture, backgrounds: Backgrounds) -> Canvas {
+  var numbering = Numbering(), swatches = List<Swatch>()
+  var numbers = List.filled(image.pixels.size, u32(0)), start = 0
+  while start < image.pixels.size {
+    color = image.pixels[start]
+    number = numbering.number_of(color.packed())
+    var end = start
+    while end < image.pixels.size and image.pixels[end].packed() == color.packed() {
+      numbers[end] = number
+      end += 1
+    }
+
+    if number == swatches.size { swatches.push(Swatch { color, pixels: 0 }) }
+    swatches[number].pixels += end - start
+    start = end
+  }
+
+  Canvas { image, backgrounds, swatches, numbers }
+}
