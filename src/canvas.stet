@@ -1,17 +1,19 @@
 // A picture with its different colors numbered, so that work on a color is only done once.
 
-import ./looks { Backgrounds }
+import ./cells { CellBlock, Cells }
+import ./looks { Backgrounds, Look }
 import ./numbering { Numbering }
 import ./picture { Color, Picture }
 
 // One of the picture's colors, and how many pixels have it.
-pub data Swatch { color: Color, pixels: Int }
+pub data Swatch { color: Color, look: Look, cell: u32, pixels: Int }
 
 pub type Canvas {
   pub readonly image: read Picture,
   pub readonly backgrounds: Backgrounds,
   pub readonly swatches: List<Swatch>,
   pub readonly numbers: List<u32>,  // Each pixel's position in `swatches`.
+  pub readonly cells: List<CellBlock>,
 }
 
 pub fn Canvas.new(image: Picture, backgrounds: Backgrounds) -> Canvas {
@@ -26,10 +28,16 @@ pub fn Canvas.new(image: Picture, backgrounds: Backgrounds) -> Canvas {
       end += 1
     }
 
-    if number == swatches.size { swatches.push(Swatch { color, pixels: 0 }) }
+    if number == swatches.size {
+      swatches.push(Swatch { color, look: Look(color, backgrounds), cell: 0, pixels: 0 })
+    }
+
     swatches[number].pixels += end - start
     start = end
   }
 
-  Canvas { image, backgrounds, swatches, numbers }
+  // A cell takes about as long to prepare as three pixels do to search.
+  cells = Cells(swatches.map(swatch => swatch.look), max(image.pixels.size / 64, 256))
+  for number, edit swatch in swatches { swatch.cell = cells.numbers[number] }
+  Canvas { image, backgrounds, swatches, numbers, cells: cells.blocks }
 }

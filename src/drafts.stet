@@ -37,7 +37,7 @@ pub fn quantize(canvas: Canvas, start: [Color], bit_price: F64) -> Indexed {
   }
 
   for _ in 0..rounds {
-    choice = rows.choose(image, colors, prices_for(usage, image.width, bit_price), backgrounds)
+    choice = rows.choose(canvas, colors, prices_for(usage, image.width, bit_price))
     (indexes, usage) = (choice.indexes, choice.usage)
     colors = recenter(image.pixels, colors, edit indexes, edit usage.literals, backgrounds)
   }

@@ -1,7 +1,7 @@
 // How a picture looks on the chat's backgrounds, and how far one picture looks from another.
 
 import cpu/simd512
-import ./picture { Color, Picture, clear, rgba }
+import ./picture { Color, Opacity, Picture, clear, rgba }
 
 pub data Rgb { red: u8, green: u8, blue: u8 }
 
@@ -45,6 +45,32 @@ pub fn flatten(image: Picture, background: Rgb) -> Picture {
 
   Picture { width: image.width, height: image.height, pixels }
 }
+
+// A color as it's shown on each background, with red in the lowest byte. The top byte of `light` is
+// its alpha, and that of `dark` has a bit for its opacity.
+pub data Look { light: u32, dark: u32 }
+
+pub fn Look.new(color: Color, backgrounds: Backgrounds) -> Look {
+  (light, dark) = (shown_on(color, backgrounds.light), shown_on(color, backgrounds.dark))
+  Look {
+    light: rgba(light.red, light.green, light.blue, color.alpha).packed(),
+    dark: rgba(dark.red, dark.green, dark.blue, u8(1) << Int(color.opacity())).packed(),
+  }
+}
+
+// Adds the bit for translucent pixels, so that it shares one with each pixel that may become it.
+pub fn Look.as_entry(self) -> Look {
+  Look { light: @light, dark: @dark | (u32(1) << (24 + Int(Opacity.translucent))) }
+}
+
+pub fn Look.opacity(self) -> Opacity { rgba(0, 0, 0, u8(@light >> 24)).opacity() }
+
+// Channels 0 to 2 are on the light background, and 3 to 5 on the dark one.
+pub inline fn Look.level(self, channel: Int) -> u8 {
+  u8.wrap((if channel < 3 { @light } else { @dark }) >> (8 * (channel % 3)))
+}
+
+pub inline fn weight_of(channel: Int) -> F32 { F32(channel_weights[channel % 3]) }
 
 // Counts the visible pixels that a viewer could tell apart, and stops at `enough`.
 pub fn count_looks(pixels: [Color], backgrounds: Backgrounds, enough: Size) -> Size {

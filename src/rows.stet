@@ -2,14 +2,14 @@
 //
 // A path is made of the steps that DEFLATE has: a literal pixel, a run that repeats the pixel
 // before it, and a copy from the row above. A step costs its pixels' squared errors, plus its price
-// for the bits that it takes. Every entry of the palette is followed at once, in vector lanes.
+// for the bits that it takes. paths.stet searches a row, and this follows the cheapest path back.
 
 import parallel
-import ./looks { Backgrounds }
-import ./picture { Color, Opacity, Picture, Side }
-
-// A copy reads from straight above, or from one pixel to either side, to follow slanted edges.
-pub const copy_shifts = [0, -1, 1]
+import ./canvas { Canvas }
+import ./groups
+import ./looks { Look }
+import ./paths { Plan, Trail, copy_shifts }
+import ./picture { Color }
 
 // What each kind of step costs, in squared error. `literals` has a price for each palette entry.
 pub data Prices { literals: List<F32>, run: F32, copies: [F32; 3] }
@@ -25,25 +25,41 @@ const usual_band_size = 1 << 18
 
 // The palette needs an entry that each pixel may become.
 pub fn choose(
-  image: Picture,
+  canvas: Canvas,
   palette: [Color],
   prices: Prices,
-  backgrounds: Backgrounds,
   band_size: Size = usual_band_size,
 ) -> Choice {
   require 1 <= palette.size <= 256, prices.literals.size == palette.size
 
-  bands = image.pixels.chunks(max(band_size / image.width, 1) * image.width).list()
-  var whole = Choice { indexes: [], usage: Usage { literals: List.filled(palette.size, 0) } }
-  for part in parallel.map(
-    bands,
-    band => choose_band(band, image.width, palette, prices, backgrounds),
-  ) {
-    whole.indexes.extend(part.indexes)
-    whole.usage.add(part.usage)
-  }
+  plan = plan_for(canvas, palette, prices)
+  width = canvas.image.width
+  band_pixels = max(band_size / width, 1) * width
+  var indexes = List.filled(canvas.numbers.size, u8(0))
+  var usage = Usage { literals: List.filled(palette.size, 0) }
+  var parts = List.filled(indexes.size.ceil_div(band_pixels), usage)
+  parallel.each_index(parts.size, band => {
+    numbers = canvas.numbers.chunk_up_to(band, band_pixels)
+    choose_band(plan, numbers, width, edit indexes.chunk_up_to(band, band_pixels), edit parts[band])
+  })
 
-  whole
+  for part in parts { usage.add(part) }
+  Choice { indexes, usage }
+}
+
+fn plan_for(canvas: Canvas, palette: [Color], prices: Prices) -> Plan {
+  grouped = groups.groups_of(palette, prices.literals, canvas.backgrounds)
+  near = groups.near_groups(grouped, canvas.cells, prices.run)
+  var entries = [Look { light: 0, dark: 0 }; 256]
+  for index, color in palette { entries[index] = Look(color, canvas.backgrounds).as_entry() }
+  Plan {
+    swatches: canvas.swatches,
+    groups: grouped,
+    near,
+    entries,
+    run_price: prices.run,
+    copy_prices: prices.copies,
+  }
 }
 
 fn Usage.add(edit self, other: Usage) {
@@ -52,58 +68,58 @@ fn Usage.add(edit self, other: Usage) {
   @runs += other.runs
 }
 
-fn choose_band(
-  pixels: [Color],
-  width: Side,
-  palette: [Color],
-  prices: Prices,
-  backgrounds: Backgrounds,
-) -> Choice {
-  var groups = groups_of(palette, prices, backgrounds)
-  var steps = List.filled(width, Step { kind: :literal, start: 0, last_index: 0 })
-  var indexes = List.filled(pixels.size, u8(0))
-  var usage = Usage { literals: List.filled(palette.size, 0) }
-  clear_groups = (palette.find_last_where(color => color.alpha == 0) else 0) / lanes + 1
-  search = Search { prices, backgrounds, clear_groups }
-  for start in 0..pixels.size by width {
-    above = indexes[max(start - width, 0)..start].list()
-    search.find_steps(pixels[start..start + width], above, edit groups, edit steps)
-    follow_back(steps, above, edit indexes[start..start + width], edit usage)
+fn choose_band(plan: Plan, numbers: [u32], width: Size, edit indexes: [u8], edit usage: Usage) {
+  var trail = Trail(width)
+  for start in 0..numbers.size by width {
+    indexes.edit_split(start, (edit done, edit rest) => {
+      above = done.last_items(width)
+      trail.search(plan, numbers[start..start + width], above)
+      follow_back(plan, trail, above, edit rest[..width], edit usage)
+    })
   }
-
-  Choice { indexes, usage }
 }
 
-type StepKind = literal | run | copy_above(u8)
+type StepKind = literal | run | copy_above
 
-// The last step of the cheapest path through a pixel. A run's `start` is the pixel that it repeats.
-data Step { kind: StepKind, start: i32, last_index: u8 }
+// How the cheapest path through a pixel ends. `place` is a copy's number, or an entry's lane.
+data Ending { kind: StepKind, index: u8, group: Int, place: Int }
 
-fn follow_back(steps: [Step], above: [u8], edit row: [u8], edit usage: Usage) {
+fn follow_back(plan: Plan, trail: Trail, above: [u8], edit row: [u8], edit usage: Usage) {
   var end = row.size
   while end > 0 {
-    Step { kind, start, last_index } = steps[end - 1]
+    Ending { kind, index, group, place } = ending_at(plan, trail, above, end - 1)
+    var start = end - 1
     match kind {
-      :copy_above(which) => {
-        shift = copy_shifts[which]
+      :copy_above => {
+        while trail.stops[start].new_copies & (u16(1) << place) == 0 { start -= 1 }
+        start -= 2
+        shift = copy_shifts[place]
         row[start..end].copy_from(above[start + shift..end + shift])
-        usage.copies[which] += 1
+        usage.copies[place] += 1
       }
       :literal => {
-        row[start] = last_index
-        usage.literals[last_index] += 1
+        row[start] = index
+        usage.literals[index] += 1
       }
       :run => {
-        row[start..end].fill(last_index)
+        earlier_groups = (u32(1) << group) - 1
+        loop {
+          stop = trail.stops[start]
+          mark = trail.marks[stop.first_mark + (stop.awake & earlier_groups).count_ones()]
+          if mark.new_runs & (u16(1) << place) != 0 { break }
+          start -= 1
+        }
+
+        start -= 3
+        row[start..end].fill(index)
         usage.runs += 1
 
         // If the cheapest path through the first pixel gives it this color, it needs no literal.
-        if steps[start].last_index == last_index {
-          end = start + 1
-          continue
+        if ending_at(plan, trail, above, start).index == index {
+          start += 1
+        } else {
+          usage.literals[index] += 1
         }
-
-        usage.literals[last_index] += 1
       }
     }
 
@@ -111,182 +127,30 @@ fn follow_back(steps: [Step], above: [u8], edit row: [u8], edit usage: Usage) {
   }
 }
 
-const lanes = 8
-const impossible = F32.infinity()
-
-type Lanes = [F32; lanes]
-
-// Eight palette entries, and the cheapest paths that end with each. A match has three pixels or
-// more, so `stretches` has the paths whose last one, two and three pixels have the entry's color,
-// and `run` the one that ends with a whole run of it.
-data Group {
-  shown: [Lanes; 6],  // The channels on the light background, and then on the dark one.
-  bans: [Lanes; 3],   // By opacity: 0 if such a pixel may use the entry, and otherwise impossible.
-  literal_price: Lanes,
-  error: Lanes = [impossible; lanes],
-  stretches: [Lanes; 3] = [[impossible; lanes]; 3],
-  run: Lanes = [impossible; lanes],
-  run_start: [i32; lanes] = [0; lanes],
-}
-
-fn groups_of(palette: [Color], prices: Prices, backgrounds: Backgrounds) -> List<Group> {
-  unused = Group {
-    shown: [[0.0; lanes]; 6],
-    bans: [[impossible; lanes]; 3],
-    literal_price: [0.0; lanes],
+inline fn ending_at(plan: Plan, trail: Trail, above: [u8], x: Int) -> Ending {
+  stop = trail.stops[x]
+  if stop.best_copies != 0 {
+    place = stop.best_copies.trailing_zeros()
+    return Ending { kind: :copy_above, index: above[x + copy_shifts[place]], group: 0, place }
   }
 
-  var groups = List.filled(palette.size.ceil_div(lanes), unused)
-  for index, color in palette {
-    edit group = groups[index / lanes]
-    lane = index % lanes
-    group.literal_price[lane] = prices.literals[index]
-    for channel, level in shown_channels(color, backgrounds) { group.shown[channel][lane] = level }
-    for opacity in Opacity.all {
-      if opacity.may_become(color.opacity()) { group.bans[Int(opacity)][lane] = 0.0 }
+  var best = Ending { kind: :literal, index: 0, group: 0, place: 0 }, best_rank = 256
+  for mark in trail.marks[stop.first_mark..stop.first_mark + stop.awake.count_ones()] {
+    var rest = mark.best_runs | mark.best_literals
+    while rest != 0 {
+      place = rest.trailing_zeros()
+      rest &= rest -% 1
+      index = u8(plan.groups[mark.group].indexes[place])
+      if tie_rank(index) >= best_rank { continue }
+      best_rank = tie_rank(index)
+      is_run = mark.best_runs & (u16(1) << place) != 0
+      best = Ending { kind: if is_run { :run } else { :literal }, index, group: mark.group, place }
     }
   }
 
-  groups
+  best
 }
 
-inline fn shown_channels(color: Color, backgrounds: Backgrounds) -> [F32; 6] {
-  light = looks.shown_on(color, backgrounds.light)
-  dark = looks.shown_on(color, backgrounds.dark)
-  [
-    F32(light.red),
-    F32(light.green),
-    F32(light.blue),
-    F32(dark.red),
-    F32(dark.green),
-    F32(dark.blue),
-  ]
-}
-
-// The cheapest paths that end with one, two, and three or more pixels of a copy.
-data Copying { stretches: [F32; 2] = [impossible; 2], cost: F32 = impossible, start: i32 = 0 }
-
-data Search { prices: read Prices, backgrounds: Backgrounds, clear_groups: Size }
-
-// Costs are kept relative to the cheapest path so far, so they stay exact in a row of any length.
-simd fn Search.find_steps(
-  self,
-  row: [Color],
-  above: [u8],
-  edit groups: [Group],
-  edit steps: [Step],
-) {
-  for edit group in groups {
-    group.stretches = [[impossible; lanes]; 3]
-    group.run = [impossible; lanes]
-  }
-
-  var copyings = [Copying {}; 3], cheapest = F32(0)
-  for x, color in row {
-    is_repeat = x > 0 and color == row[x - 1]
-    if not is_repeat { measure(color, @backgrounds, edit groups) }
-
-    // After one clear pixel, every path through a visible entry is already impossible.
-    live = if is_repeat and color.alpha == 0 { @clear_groups } else { groups.size }
-    settled = cheapest
-    (cheapest, steps[x]) = extend_runs(edit groups[..live], i32(x), settled, @prices.run)
-    for which, edit copying in copyings {
-      source = above.get(x + copy_shifts[which])
-      error = if source is some(index) {
-        groups[index / lanes].error[index % lanes]
-      } else {
-        impossible
-      }
-
-      copying.extend(i32(x), error, settled, @prices.copies[which])
-      if copying.cost < cheapest and source is some(index) {
-        cheapest = copying.cost
-        steps[x] = Step { kind: :copy_above(u8(which)), start: copying.start, last_index: index }
-      }
-    }
-
-    if cheapest == impossible { panic("the palette has an entry that each pixel may become") }
-
-    // A run can follow this step with no literal of its own.
-    last = steps[x].last_index
-    groups[last / lanes].stretches[0][last % lanes] = cheapest
-  }
-}
-
-// Works out `looks.squared_error` for every entry.
-inline fn measure(color: Color, backgrounds: Backgrounds, edit groups: [Group]) {
-  wanted = shown_channels(color, backgrounds)
-  opacity = Int(color.opacity())
-  for edit group in groups {
-    var sides = [[F32(0); lanes]; 2]
-    for channel in 0..6 {
-      for k in 0..lanes {
-        gap = group.shown[channel][k] - wanted[channel]
-        sides[channel / 3][k] += F32(looks.channel_weights[channel % 3]) * gap * gap
-      }
-    }
-
-    bans = group.bans[opacity]
-    for k in 0..lanes {
-      group.error[k] = bans[k] + if sides[0][k] > sides[1][k] { sides[0][k] } else { sides[1][k] }
-    }
-  }
-}
-
-// Moves every entry's paths on to pixel `x`, and returns the cheapest that ends with a literal or a
-// run. `settled` is what the cheapest path through the pixel before added.
-inline fn extend_runs(edit groups: [Group], x: i32, settled: F32, run_price: F32) -> (F32, Step) {
-  var lowest = [impossible; lanes], lowest_group = [i32(0); lanes]
-  for number, edit group in groups {
-    for k in 0..lanes {
-      added = group.error[k] - settled
-      opened = group.stretches[2][k] + run_price
-      is_new = opened < group.run[k]
-      group.run[k] = added + if is_new { opened } else { group.run[k] }
-      group.run_start[k] = if is_new { x -% 3 } else { group.run_start[k] }
-      group.stretches[2][k] = group.stretches[1][k] + added
-      group.stretches[1][k] = group.stretches[0][k] + added
-      group.stretches[0][k] = group.literal_price[k] + group.error[k]
-    }
-
-    for k in 0..lanes {
-      cost = if group.run[k] < group.stretches[0][k] { group.run[k] } else { group.stretches[0][k] }
-      lowest_group[k] = if cost < lowest[k] { i32.wrap(number) } else { lowest_group[k] }
-      lowest[k] = if cost < lowest[k] { cost } else { lowest[k] }
-    }
-  }
-
-  lane = lowest_lane(lowest)
-  best = groups[lowest_group[lane]]
-  last_index = u8(lowest_group[lane] * lanes + lane)
-  if best.run[lane] <= best.stretches[0][lane] {
-    (lowest[lane], Step { kind: :run, start: best.run_start[lane], last_index })
-  } else {
-    (lowest[lane], Step { kind: :literal, start: x, last_index })
-  }
-}
-
-// Finds the first of the lowest values, with no branches.
-inline fn lowest_lane(values: Lanes) -> Int {
-  var least = copy values
-  for level in 0..3 {
-    var other = [F32(0); lanes]
-    for k in 0..lanes { other[k] = least[k ^ (1 << level)] }
-    for k in 0..lanes {
-      least[k] = if other[k] < least[k] { other[k] } else { least[k] }
-    }
-  }
-
-  var found = u32(0)
-  for k in 0..lanes {
-    found |= if values[k] == least[k] { u32(1) << k } else { 0 }
-  }
-
-  found.trailing_zeros()
-}
-
-inline fn Copying.extend(edit self, x: i32, error: F32, settled: F32, price: F32) {
-  if @stretches[1] < @cost { (@cost, @start) = (@stretches[1], x - 2) }
-  @cost += error - settled
-  @stretches = [price + error, @stretches[0] + error - settled]
-}
+// Of entries that cost the same, the one with the lowest rank is chosen. Any order would do as
+// well, but another would change the bytes that a picture gets.
+fn tie_rank(index: u8) -> Int { index.rotate_right(3) }

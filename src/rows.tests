@@ -1,5 +1,9 @@
-import ./looks { usual_backgrounds }
-import ./picture { clear, rgba }
+import random
+import ./looks { Backgrounds, usual_backgrounds }
+import ./palette
+import ./plain_rows
+import ./samples { badge, patchwork }
+import ./picture { Picture, clear, rgba }
 
 fn gray(level: u8, alpha: u8 = 255) -> Color { rgba(level, level, level, alpha) }
 
@@ -11,7 +15,7 @@ fn flat_prices(palette: [Color], literal: F32, repeat: F32) -> Prices {
 fn choose_grays(width: Int, levels: [u8], price: F32) -> Choice {
   palette = [gray(10), gray(12), gray(200)]
   image = Picture { width, height: levels.size / width, pixels: levels.map(level => gray(level)) }
-  choose(image, palette, flat_prices(palette, price, price), usual_backgrounds)
+  choose(Canvas(image, usual_backgrounds), palette, flat_prices(palette, price, price))
 }
 
 test "when bits are free, each pixel gets its nearest color" {
@@ -42,7 +46,8 @@ test "no price is high enough to run through a clear or a solid pixel" {
   var pixels = List.filled(18, palette[around])
   pixels[13] = palette[index]
   prices = flat_prices(palette, 1e9, 1e9)
-  choice = choose(Picture { width: 9, height: 2, pixels }, palette, prices, usual_backgrounds)
+  choice =
+    choose(Canvas(Picture { width: 9, height: 2, pixels }, usual_backgrounds), palette, prices)
   expect choice.indexes[13] == index
 }
 
@@ -108,7 +113,7 @@ test "no plain path is cheaper than the one that's found" (entries: [Entry; 20],
   pixels = entries.map(entry => mixed_palette[entry])
   prices = flat_prices(mixed_palette, F32(price), F32(price))
   image = Picture { width: 10, height: 2, pixels }
-  Choice { indexes, usage } = choose(image, mixed_palette, prices, usual_backgrounds)
+  Choice { indexes, usage } = choose(Canvas(image, usual_backgrounds), mixed_palette, prices)
   steps = usage.literals.sum() + usage.runs + usage.copies.sum()
   plain =
     plain_cheapest(pixels[..10], [], price) + plain_cheapest(pixels[10..], indexes[..10], price)
@@ -119,6 +124,42 @@ test "bands are joined in order, and each starts afresh" {
   palette = [gray(10), gray(200)]
   indexes: List<u8> = [0, 1, 0, 0, 1, 0, 0, 1, 0, 0, 1, 0, 1, 1, 0]
   image = Picture { width: 3, height: 5, pixels: indexes.map(index => palette[index]) }
-  choice = choose(image, palette, flat_prices(palette, 9.0, 9.0), usual_backgrounds, band_size: 7)
+  choice =
+    choose(Canvas(image, usual_backgrounds), palette, flat_prices(palette, 9.0, 9.0), band_size: 7)
   expect choice == Choice { indexes, usage: Usage { literals: [5, 4], copies: [2, 0, 0] } }
+}
+
+// Each step's price is from 1 to `most_bits` times `bit_price`.
+fn expect_plain_choice(
+  canvas: Canvas,
+  size: Size,
+  bit_price: F32,
+  most_bits: Int,
+  band_size: Size,
+) {
+  colors = palette.palettes(canvas, [size])[0]
+  var rng = random.new(size)
+  all = List.filled_by(4 + colors.size, _ => F32(1 + rng.below(most_bits)) * bit_price)
+  prices = Prices { literals: all[4..], run: all[0], copies: [all[1], all[2], all[3]] }
+  expect choose(canvas, colors, prices, band_size)
+    == plain_rows.choose(canvas.image, colors, prices, canvas.backgrounds, band_size)
+}
+
+test "a sticker's rows are chosen as the plain search chooses them" {
+  image = badge(36)
+  canvas = Canvas(image, usual_backgrounds)
+  expect_plain_choice(canvas, 256, each(0.0, 0.13, 7.7, 203.2), each(1, 40), 1000)
+}
+
+test "any picture's rows are chosen as the plain search chooses them" (
+  seed: u32,
+  size: u8,
+  price_step: u8,
+  backgrounds: Backgrounds,
+) {
+  var rng = random.new(seed)
+  image = patchwork(1 + rng.below(100), 1 + rng.below(6), seed)
+  bit_price = if price_step == 0 { 0.0 } else { (F32(price_step) / 12.0 - 3.0).exp2() }
+  canvas = Canvas(image, if seed % 2 == 0 { usual_backgrounds } else { backgrounds })
+  expect_plain_choice(canvas, min(4 + Int(size), 256), bit_price, 1 + 20 * rng.below(3), 300)
 }

@@ -1,5 +1,6 @@
 // Pictures for the tests of several modules.
 
+import random
 import ./picture { Color, Picture, Side, clear, rgba }
 
 pub type SmallSide = Int where 1 <= it <= 12
@@ -33,4 +34,29 @@ pub fn badge(side: Side) -> Picture {
   })
 
   Picture { width: side, height: side, pixels }
+}
+
+// Overlapping patches of flat, shaded, grainy, see-through and clear paint, with hard edges.
+pub fn patchwork(width: Side, height: Side, seed: u32) -> Picture {
+  var rng = random.new(seed), pixels = List.filled(width * height, clear)
+  for _ in 0..1 + rng.below(12) {
+    (left, top, lean) = (rng.below(width), rng.below(height) - 2, rng.below(5) - 2)
+    across = 1 + rng.below(if rng.below(2) == 0 { 4 } else { width })
+    first = List.filled_by(4, _ => rng.below(256))
+    slopes = List.filled_by(4, _ => rng.below(9) - 4)
+    (steepness, grain, opacity) = (rng.below(3), [1, 1, 3, 30][rng.below(4)], rng.below(6))
+    for y in max(top, 0)..min(top + 3 + rng.below(height), height) {
+      for x in max(left + lean * y, 0)..min(left + lean * y + across, width) {
+        levels = List.filled_by(4, channel => {
+          level = first[channel] + slopes[channel] * steepness * (x - left + y) + rng.below(grain)
+          u8(level.clamp(0, 255))
+        })
+
+        alpha: u8 = if opacity == 0 { 0 } else if opacity < 3 { levels[3] } else { 255 }
+        pixels[y * width + x] = rgba(levels[0], levels[1], levels[2], alpha)
+      }
+    }
+  }
+
+  Picture { width, height, pixels }
 }
