@@ -1,5 +1,6 @@
 import random
 import ./inflate { inflate }
+import ./plain_deflate
 
 fn noise(size: Size) -> List<u8> {
   var rng = random.new(1)
@@ -27,4 +28,43 @@ test "a repeat is used up to the edge of the window, and no further" {
   stream = deflate(bytes, gap, block_size: 20_000)
   expect inflate(stream, bytes.size) == bytes
   expect (stream.size < 400) == is_used
+}
+
+// Rows of runs of a few values. Each row is the one above, with some of its edges moved.
+fn drifting_rows(seed: u32, stride: Size, size: Size) -> List<u8> {
+  var rng = random.new(seed), row = List<u8>(), bytes = List<u8>()
+  (values, longest) = (2 + rng.below(4), [2, 6, 40, 600][rng.below(4)])
+  while row.size < stride { row.grow_by(1 + rng.below(longest), u8(rng.below(values))) }
+  row.truncate(stride)
+  while bytes.size < size {
+    for _ in 0..rng.below(4) {
+      at = rng.below(stride)
+      row[at..].first_items(1 + rng.below(4)).fill(row[max(at - 1, 0)])
+      if rng.below(4) == 0 { row[rng.below(stride)] = u8(rng.below(values)) }
+    }
+
+    if rng.below(8) == 0 { row.rotate_left(1) }
+    bytes.extend(row)
+  }
+
+  bytes.truncate(size)
+  bytes
+}
+
+fn expect_plain_bytes(bytes: [u8], stride: Size, block_size: Size) {
+  expect deflate(bytes, stride, block_size) == plain_deflate.deflate(bytes, stride, block_size)
+}
+
+test "any bytes get the plain compressor's stream" (bytes: List<u8>, stride: u8) {
+  expect_plain_bytes(bytes, stride, 50)
+}
+
+test "any rows get the plain compressor's stream" (seed: u32, width: u16, size: u16) {
+  stride = 1 + width % (if seed % 2 == 0 { 40 } else { 700 })
+  expect_plain_bytes(drifting_rows(seed, stride, size % 2500), stride, 1500)
+}
+
+test "rows that fill the window, and whose hashes collide, get the plain compressor's stream" {
+  bytes = drifting_rows(u32(each(0..4)), 300, 30_000) + noise(6000) + drifting_rows(1, 300, 9000)
+  expect_plain_bytes(bytes, 300, 40_000)
 }

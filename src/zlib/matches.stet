@@ -1,92 +1,224 @@
 // Finds repeats in the rows of a picture.
 //
-// Such data is mostly runs, which would fill ordinary hash chains with copies of the same three
-// bytes. So a position in a run is filed by how long the run goes on and by the byte that ends it.
-// The byte before and the row above are always tried as well.
+// At each position, it tries the byte before, the row above, and then the latest positions in the
+// same bucket, and keeps each match that's longer than all before it. Inside a run, only an earlier
+// run that ends in the same way can beat the byte before, so those are found once for the whole
+// run.
 
-import ./blocks { Distance, Length, Match, max_distance, max_match, min_match }
+import ./blocks { Distance, Match, max_distance, max_match, min_match }
+import ./buckets {
+  Buckets, depth, distance_back, match_end, plain_hash, run_hash, run_key, starts_run,
+}
 
-const hash_bits = 16
-const max_chain_steps = 24
+// The bytes up to `end` are the same as those `distance` back.
+pub data Repeat { end: u32, distance: Distance, distance_span: u8 }
 
-// The matches at a position are in `found[starts[position]..starts[position + 1]]`, and each is
-// longer than the one before.
-pub type Matches { starts: List<u32>, found: List<Match> }
+// Positions that have the same repeats, from `first` on. It lasts until the next stretch's start.
+// Each repeat ends later than the one before, and has room for a match at all of the positions.
+pub data Stretch { start: u32, first: u32 }
 
-pub fn Matches.at(self, position: Int) -> [Match] {
-  @found[@starts[position]..@starts[position + 1]]
+// The last stretch is empty, and starts at the end of the block.
+pub type Matches { pub readonly stretches: List<Stretch>, pub readonly repeats: List<Repeat> }
+
+pub inline fn Matches.repeats_of(self, number: Int) -> [Repeat] {
+  @repeats[@stretches[number].first..@stretches[number + 1].first]
 }
 
 // A distance that's always tried. The bytes from the current position to `end` are known to match.
 data Probe { distance: Distance, end: Int = 0 }
 
+// An earlier run that ends as the current one does. It's a match wherever no more than `length` of
+// the current one is left. `reach_needed` is its distance, or 0 if it's always tried.
+data Twin { distance: Int, length: Int, end: Int, reach_needed: Int }
+
+type Finder {
+  bytes: [u8],
+  start: Size,
+  found: Matches = Matches { stretches: [], repeats: [] },
+  probes: List<Probe>,
+  run_lengths: List<u16>,  // By where each run of three or more stops, up to `max_match`.
+
+  // These are about the current run, and the arrays are by how much of it is left.
+  twins: List<Twin> = [],
+  slots: [u32; max_match + 1] = [0; max_match + 1],
+  reaches: [u32; max_match + 1] = [0; max_match + 1],  // How far back its bucket is searched.
+  best_ends: [u32; max_match + 1] = [0; max_match + 1],
+}
+
 // Finds the matches in `bytes[start..]`, which may reach back into the bytes before that.
 // Positions in the result count from `start`.
-pub fn find(bytes: [u8], start: Size, stride: Size) -> Matches {
-  require start <= bytes.size < 1 << 30
+pub simd fn find(bytes: [u8], start: Size, stride: Size) -> Matches {
+  require start <= bytes.size <= buckets.max_size
 
   distances = [1, stride, stride - 1, stride + 1].filter_map(distance => Distance.of(distance))
-  var probes = distances.map(distance => Probe { distance })
-  var starts = List<u32>(), found = List<Match>(), run_end = 0
-  var latest = List.filled(1 << hash_bits, i32(-1)), earlier = List.filled(bytes.size, i32(-1))
-  for at in 0..bytes.size {
-    while run_end < bytes.size and (run_end <= at or bytes[run_end] == bytes[at]) { run_end += 1 }
-    limit = min(bytes.size - at, max_match)
-    if limit >= min_match and run_end - at <= max_match {
-      earlier[at] = replace(edit latest[hash_at(bytes, at, run_end)], i32(at))
+  var finder = Finder {
+    bytes,
+    start,
+    probes: distances.map(distance => Probe { distance }),
+    run_lengths: List.filled(bytes.size + 1, u16(0)),
+  }
+
+  var table = Buckets(), at = 0
+  table.prepare(bytes)
+  while at + min_match <= bytes.size {
+    if starts_run(bytes, at) {
+      end = match_end(bytes, at + min_match, bytes.size, 1)
+      finder.add_run(edit table, at, end)
+      at = end - (min_match - 1)
+    } else {
+      slot = table.file(plain_hash(bytes, at), at)
+      if at >= start { finder.add_position(at, table.latest(slot)) }
+      at += 1
+    }
+  }
+
+  finder.open_stretch(max(at, start))
+  finder.open_stretch(bytes.size)
+  take finder.found
+}
+
+inline fn Finder.open_stretch(edit self, at: Int) {
+  @found.stretches.push(Stretch { start: u32(at - @start), first: u32(@found.repeats.size) })
+}
+
+inline fn Finder.add_repeat(edit self, distance: Int, end: Int) {
+  @found.repeats.push(Repeat {
+    end: u32(end - @start),
+    distance: Distance(distance),
+    distance_span: u8(blocks.distance_span(Distance(distance))),
+  })
+}
+
+// `latest` is from the position's bucket, and is empty if it has none.
+inline fn Finder.add_position(edit self, at: Int, latest: [u32]) {
+  bytes = @bytes
+  @open_stretch(at)
+  limit = min(bytes.size, at + max_match)
+  var best_end = at + min_match - 1
+  for number in 0..@probes.size {
+    distance = Int(@probes[number].distance)
+    if distance > at or bytes[best_end] != bytes[best_end - distance] { continue }
+    end = match_end(bytes, max(@probes[number].end, at), limit, distance)
+    @probes[number].end = end
+    if end <= best_end { continue }
+    best_end = end
+    @add_repeat(distance, end)
+    if end == limit { return }
+  }
+
+  if latest.size != depth + 1 { return }
+
+  // A longer match has to have the two bytes up to `best_end`.
+  var wanted = bytes.load_le16(best_end - 1)
+  for steps in 1..=depth {
+    distance = distance_back(latest, steps)
+    if distance > max_distance { return }
+    if bytes.load_le16(best_end - 1 - distance) != wanted { continue }
+    end = match_end(bytes, at, limit, distance)
+    if end <= best_end { continue }
+    best_end = end
+    @add_repeat(distance, end)
+    if end == limit { return }
+    wanted = bytes.load_le16(best_end - 1)
+  }
+}
+
+// Files and searches all of a run but its last two positions.
+inline fn Finder.add_run(edit self, edit table: Buckets, first: Int, end: Int) {
+  key = run_key(@bytes, end)
+  filed = min(end - first, max_match)
+  for left in reverse min_match..=filed {
+    @slots[left] = u32.wrap(table.file(run_hash(key, left), end - left))
+  }
+
+  @run_lengths[end] = u16(filed)
+  if first >= @start {
+    @add_position(first, if filed < end - first { [] } else { table.latest(@slots[filed]) })
+  }
+
+  inside = end - max(first + 1, @start)
+  if inside > max_match {
+    @open_stretch(end - inside)
+    @add_repeat(1, end)
+  }
+
+  if inside < min_match { return }
+  most_left = min(inside, max_match)
+  @find_twins(table, end, most_left)
+  @add_inside(end, most_left)
+}
+
+// Lists the twins that beat all those before them, at some position in the run.
+inline fn Finder.find_twins(edit self, table: Buckets, end: Int, most_left: Int) {
+  @twins.clear()
+  if end == @bytes.size { return }
+  @best_ends[..most_left + 1].fill(u32(end))
+  for number in 1..@probes.size {
+    distance = Int(@probes[number].distance)
+    if distance < end { @try_twin(end, most_left, distance, 0) }
+  }
+
+  // A twin is in the bucket for each length up to its own. Long runs are rarer, so their buckets
+  // reach further back, and only that further part is new.
+  var searched = 0
+  for left in min_match..=most_left {
+    latest = table.latest(@slots[left])
+    reach = min(distance_back(latest, depth), max_distance)
+    @reaches[left] = u32(reach)
+    if reach <= searched { continue }
+    var steps = 1
+    for back in 1..depth { steps += Int(distance_back(latest, back) <= searched) }
+    while steps <= depth and distance_back(latest, steps) <= reach {
+      @try_twin(end, most_left, distance_back(latest, steps), distance_back(latest, steps))
+      steps += 1
     }
 
-    if at < start { continue }
-    starts.push(u32(found.size))
-    var longest = min_match - 1
-    for edit probe in probes {
-      if probe.distance > at { continue }
-      probe.end = match_end(bytes, max(probe.end, at), at + limit, probe.distance)
-      if probe.end - at > longest {
-        longest = probe.end - at
-        found.push(Match { length: Length(longest), distance: probe.distance })
+    searched = reach
+  }
+}
+
+inline fn Finder.try_twin(
+  edit self,
+  run_end: Int,
+  most_left: Int,
+  distance: Int,
+  reach_needed: Int,
+) {
+  bytes = @bytes
+  length = min(Int(@run_lengths[run_end - distance]), most_left)
+  best_end = Int(@best_ends[length])
+  limit = min(bytes.size, run_end - min_match + max_match)
+  if best_end >= limit or bytes[best_end] != bytes[best_end - distance] { return }
+  if length < min_match { return }
+  end = match_end(bytes, run_end - 1, limit, distance)
+  if end <= best_end { return }
+  @twins.push(Twin { distance, length, end, reach_needed })
+  for edit best in @best_ends[..length + 1] { best = max(best, u32.wrap(end)) }
+}
+
+// Starts a stretch wherever a twin comes into play, or into or out of reach.
+inline fn Finder.add_inside(edit self, end: Int, most_left: Int) {
+  var left = most_left
+  while left >= min_match {
+    @open_stretch(end - left)
+    @add_repeat(1, end)
+    reach = Int(@reaches[left])
+    var best_end = end, next_twin = min_match - 1, least_reach = 0, most_reach = max_distance
+    for number in 0..@twins.size {
+      twin = @twins[number]
+      if twin.end <= best_end { continue }
+      if twin.length < left {
+        next_twin = max(next_twin, twin.length)
+      } else if twin.reach_needed > reach {
+        most_reach = min(most_reach, twin.reach_needed - 1)
+      } else {
+        least_reach = twin.reach_needed
+        best_end = twin.end
+        @add_repeat(twin.distance, twin.end)
       }
     }
 
-    var other = Int(earlier[at])
-    for _ in 0..max_chain_steps {
-      if longest >= limit or other < 0 or at - other > max_distance { break }
-      if bytes[other + longest] == bytes[at + longest] {
-        length = match_end(bytes, at, at + limit, at - other) - at
-        if length > longest {
-          longest = length
-          found.push(Match { length: Length(length), distance: Distance(at - other) })
-        }
-      }
-
-      other = earlier[other]
-    }
+    left -= 1
+    while left > next_twin and least_reach <= @reaches[left] <= most_reach { left -= 1 }
   }
-
-  starts.push(u32(found.size))
-  Matches { starts, found }
-}
-
-fn hash_at(bytes: [u8], at: Int, run_end: Int) -> Int {
-  key = if run_end - at >= min_match {
-    ending = if run_end < bytes.size { bytes[run_end] } else { bytes[at] }
-    (u64(run_end - at) << 24) | (u64(ending) << 8) | u64(bytes[at])
-  } else {
-    (u64(bytes[at + 2]) << 16) | (u64(bytes[at + 1]) << 8) | u64(bytes[at])
-  }
-
-  Int((key *% 0x9e37_79b9_7f4a_7c15) >> (64 - hash_bits))
-}
-
-// Returns the first position from `from` whose byte isn't the one `distance` back, or else `to`.
-inline fn match_end(bytes: [u8], from: Int, to: Int, distance: Int) -> Int {
-  var at = from
-  while at + 8 <= to {
-    difference = bytes.load_le64(at) ^ bytes.load_le64(at - distance)
-    if difference != 0 { return at + difference.trailing_zeros() / 8 }
-    at += 8
-  }
-
-  while at < to and bytes[at] == bytes[at - distance] { at += 1 }
-  at
 }
