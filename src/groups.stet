@@ -23,7 +23,9 @@ pub data Group {
   indexes: [i32; lanes] = [-1; lanes],  // Positions in the palette. Unused lanes come last.
 }
 
-// Gives at most 17 groups. Solid entries don't share one with the others.
+// Solid entries don't share a group with the others, so a full palette may need one extra.
+pub const max_groups = 256 / lanes + 1
+
 pub fn groups_of(palette: [Color], literal_prices: [F32], backgrounds: Backgrounds) -> List<Group> {
   var entries = List.filled_by(palette.size, index => {
     Entry { index, look: Look(palette[index], backgrounds) }

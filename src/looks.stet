@@ -58,9 +58,13 @@ pub fn Look.new(color: Color, backgrounds: Backgrounds) -> Look {
   }
 }
 
-// Adds the bit for translucent pixels, so that it shares one with each pixel that may become it.
-pub fn Look.as_entry(self) -> Look {
-  Look { light: @light, dark: @dark | (u32(1) << (24 + Int(Opacity.translucent))) }
+// Puts a palette entry's index in place of its alpha, and adds the bit for translucent pixels, so
+// that it shares a bit with each pixel that may become it.
+pub fn Look.as_entry(self, index: u8) -> Look {
+  Look {
+    light: (@light & 0xff_ffff) | (u32(index) << 24),
+    dark: @dark | (u32(1) << (24 + Int(Opacity.translucent))),
+  }
 }
 
 pub fn Look.opacity(self) -> Opacity { rgba(0, 0, 0, u8(@light >> 24)).opacity() }

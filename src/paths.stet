@@ -2,61 +2,43 @@
 //
 // An entry that's far from the six pixels from x − 2 to x + 3 is on no cheapest path through x. So
 // a group sleeps until one of its entries is near such a pixel, and that changes no choice.
+//
+// Where the pixels and the row above stay the same, the paths soon stop changing too, and the
+// search skips to the end of that calm.
 
-import cpu/simd512
-import ./canvas { Swatch }
-import ./groups { Group, GroupSet, Pulls }
-import ./looks { Look }
+import ./calms { Calms }
+import ./groups { Group, GroupSet, max_groups }
 import ./picture { Opacity }
-import ./vectors { Lanes, equal_lanes, greater, impossible, lanes, least_of, lesser, lesser_lanes }
+import ./strips { Batch, Plan, Strips, no_entry }
+import ./vectors { Lanes, equal_lanes, impossible, lanes, least_of, lesser, lesser_lanes }
 
-// A copy reads from straight above, or from one pixel to either side, to follow slanted edges.
-pub const copy_shifts = [0, -1, 1]
-
-// What's the same for every row. `near` is by cell, and `entries` by position in the palette.
-pub data Plan {
-  swatches: [Swatch],
-  groups: List<Group>,
-  near: List<GroupSet>,
-  entries: [Look; 256],
-  run_price: F32,
-  copy_prices: [F32; 3],
+// What happened at pixel `x`, and at each one after it until the next stop.
+pub data Stop {
+  x: Size = 0,
+  first_mark: Size = 0,  // It has a mark for each group that was awake.
+  awake: GroupSet = 0,
+  new_copies: u16 = 0,  // A bit for each copy that started anew.
+  best_copy: u8 = 0,    // The first copy that was cheaper than any entry's path, or else `no_copy`.
 }
 
-// What happened at one pixel. Its marks start at `first_mark`, with one for each group that was
-// awake. The last two have a bit for each copy, which is set if it started anew, or if it was the
-// cheapest path and no entry's was as cheap.
-pub data Stop { first_mark: Size, awake: GroupSet, new_copies: u16, best_copies: u16 }
+pub const no_copy = 3
 
 // The lanes whose run started anew, and those whose run or literal was the cheapest path.
-pub data Mark { new_runs: u16, best_runs: u16, best_literals: u16, group: u16 }
+pub data Mark { new_runs: u16 = 0, best_runs: u16 = 0, best_literals: u16 = 0, group: u16 = 0 }
 
-pub type Trail { pub readonly stops: List<Stop>, pub readonly marks: List<Mark>, strips: Strips }
-
-// A row's pixels and the entries above them, with a margin at each end. A pixel's top byte of
-// `dark` has a bit for its opacity, and an entry's has one for each opacity that may become it.
-data Strips {
-  light: List<u32>,
-  dark: List<u32>,
-  near: List<GroupSet>,
-  above_light: List<u32>,
-  above_dark: List<u32>,
+pub type Trail {
+  pub readonly stops: List<Stop>,
+  pub readonly marks: List<Mark>,
+  strips: Strips,
+  calms: Calms,
 }
 
-const margin = 2
-
 pub fn Trail.new(width: Size) -> Trail {
-  blank = List.filled(margin + width + lanes + 3, u32(0))
   Trail {
-    stops: List.filled(width, Stop { first_mark: 0, awake: 0, new_copies: 0, best_copies: 0 }),
+    stops: List.filled(width, Stop {}),
     marks: [],
-    strips: Strips {
-      light: blank,
-      dark: blank,
-      near: blank,
-      above_light: blank,
-      above_dark: blank,
-    },
+    strips: Strips(width),
+    calms: Calms(width),
   }
 }
 
@@ -76,166 +58,143 @@ data Walk {
   settled: Lanes = [0.0; lanes],
   copied: i32 = no_entry,
   awake: GroupSet = 0,
+  stops_used: Size = 0,
   marks_used: Size = 0,
+  run_price: F32,
+  copy_prices: Lanes,
 }
 
-const no_entry = -2
+pub type Groups = [Group; max_groups]
+type AllRuns = [Runs; max_groups]
 
-// What a step needs to know about each of sixteen pixels.
-data Batch { pulls: Pulls, copy_errors: [Lanes; 3], alphas: [u32; lanes], awake: [GroupSet; lanes] }
-
-// `row` has positions in the plan's swatches. `above` is empty if there's nothing to copy.
-pub simd fn Trail.search(edit self, plan: Plan, row: [u32], above: [u8]) {
-  simd512.enable()
-  @strips.fill(plan, row, above)
-  var runs = [Runs {}; 17], walk = Walk {}, copy_prices = [impossible; lanes]
+// Returns the number of stops. `row` has positions in the plan's swatches, and `above` is empty if
+// there's nothing to copy. `groups` is a copy of the plan's.
+pub inline fn Trail.search(edit self, plan: Plan, groups: Groups, row: [u32], above: [u8]) -> Size {
+  @calms.find(row, above)
+  var copy_prices = [impossible; lanes]
   for which, price in plan.copy_prices { copy_prices[which] = price }
-  for start in 0..row.size by lanes {
-    batch = @strips.batch_at(start)
-    needed = walk.marks_used + lanes * plan.groups.size
-    if @marks.size < needed {
-      @marks.grow_to(2 * needed, Mark { new_runs: 0, best_runs: 0, best_literals: 0, group: 0 })
-    }
-
-    for k in 0..min(lanes, row.size - start) {
-      stop = walk.step(plan, batch, k, copy_prices, edit runs, edit @marks)
-      @stops[start + k] = stop
-      walk.copied = if stop.best_copies == 0 {
-        no_entry
-      } else {
-        i32(above[start + k + copy_shifts[stop.best_copies.trailing_zeros()]])
-      }
-    }
-  }
-}
-
-inline fn Strips.fill(edit self, plan: Plan, row: [u32], above: [u8]) {
-  for x, number in row {
-    swatch = plan.swatches[number]
-    @light[margin + x] = swatch.look.light
-    @dark[margin + x] = swatch.look.dark
-    @near[margin + x] = plan.near[swatch.cell]
-  }
-
-  for x, index in above {
-    @above_light[margin + x] = plan.entries[index].light
-    @above_dark[margin + x] = plan.entries[index].dark
-  }
-}
-
-inline fn Strips.batch_at(self, start: Size) -> Batch {
-  at = margin + start
-  (light, dark) = (lanes_at(@light, at), lanes_at(@dark, at))
-  levels = levels_of(light, dark)
-  var batch = Batch {
-    pulls: Pulls(levels),
-    copy_errors: [[0.0; lanes]; 3],
-    alphas: [0; lanes],
-    awake: [0; lanes],
-  }
-
-  for k in 0..lanes { batch.alphas[k] = light[k] >> 24 }
-  for shift in 0..6 {
-    near = lanes_at(@near, at - 2 + shift)
-    for k in 0..lanes { batch.awake[k] |= near[k] }
-  }
-
-  for which in 0..3 {
-    source_dark = lanes_at(@above_dark, at + copy_shifts[which])
-    source = levels_of(lanes_at(@above_light, at + copy_shifts[which]), source_dark)
-    var sides = [[F32(0); lanes]; 2]
-    for channel in 0..6 {
-      for k in 0..lanes {
-        gap = source[channel][k] - levels[channel][k]
-        sides[channel / 3][k] = (looks.weight_of(channel) * gap).mul_add(gap, sides[channel / 3][k])
+  var walk = Walk { run_price: plan.run_price, copy_prices }, x = 0
+  var runs = [Runs {}; max_groups], earlier_runs = [Runs {}; max_groups]
+  while x < row.size {
+    (calm_start, calm_end) = @calms.next(x) else (row.size, row.size)
+    @strips.fill(plan, row, above, x, calm_start)
+    for start in x..calm_start by lanes {
+      batch = @strips.batch_at(start)
+      @make_room(walk.marks_used + lanes * plan.groups.size)
+      for k in 0..min(lanes, calm_start - start) {
+        walk.step(groups, batch, k, start + k, edit runs, edit self)
       }
     }
 
-    for k in 0..lanes {
-      is_banned = (source_dark[k] & dark[k]) >> 24 == 0
-      error = greater(sides[0][k], sides[1][k])
-      batch.copy_errors[which][k] = if is_banned { impossible } else { error }
+    if calm_start == calm_end { break }
+    batch = @strips.batch_at(calm_start - 1)
+    for at in calm_start..calm_end {
+      before = copy walk
+      @make_room(walk.marks_used + plan.groups.size)
+      walk.step(groups, batch, 0, at, edit runs, edit self)
+      is_same = catch_up(edit earlier_runs, runs, walk.awake) & walk.is_same(before)
+      if is_same and at > calm_start { break }
+    }
+
+    x = calm_end
+  }
+
+  walk.stops_used
+}
+
+inline fn Trail.make_room(edit self, marks: Size) {
+  if @marks.size < marks { @marks.grow_to(2 * marks, Mark {}) }
+}
+
+// Brings `earlier` up to date, and returns whether it already was. In a calm, the paths of one
+// pixel can't change.
+inline fn catch_up(edit earlier: AllRuns, runs: AllRuns, awake: GroupSet) -> Bool {
+  var rest = awake, same = u16.max_value()
+  while rest != 0 {
+    number = rest.trailing_zeros()
+    rest &= rest -% 1
+    same &= equal_lanes(runs[number].run, earlier[number].run)
+    earlier[number].run = runs[number].run
+    for age in 1..3 {
+      same &= equal_lanes(runs[number].stretches[age], earlier[number].stretches[age])
+      earlier[number].stretches[age] = runs[number].stretches[age]
     }
   }
 
-  batch
+  same == u16.max_value()
 }
 
-inline fn lanes_at(strip: [u32], at: Int) -> [u32; lanes] {
-  part = strip[at..at + lanes]
-  var values = [u32(0); lanes]
-  for k in 0..lanes { values[k] = part[k] }
-  values
+inline fn Walk.is_same(self, other: Walk) -> Bool {
+  same = equal_lanes(@settled, other.settled)
+    & equal_lanes(@copies.cost, other.copies.cost)
+    & equal_lanes(@copies.stretches[1], other.copies.stretches[1])
+
+  (same == u16.max_value()) & (@copied == other.copied)
 }
 
-inline fn levels_of(light: [u32; lanes], dark: [u32; lanes]) -> [Lanes; 6] {
-  var levels = [[F32(0); lanes]; 6]
-  for channel in 0..3 {
-    for k in 0..lanes {
-      levels[channel][k] = F32(i32((light[k] >> (8 * channel)) & 0xff))
-    }
-
-    for k in 0..lanes {
-      levels[3 + channel][k] = F32(i32((dark[k] >> (8 * channel)) & 0xff))
-    }
-  }
-
-  levels
-}
-
-// Moves every path on to the batch's pixel `k`.
+// Moves every path on to pixel `x`, which is in lane `k` of the batch.
 inline fn Walk.step(
   edit self,
-  plan: Plan,
+  groups: Groups,
   batch: Batch,
   k: Int,
-  copy_prices: Lanes,
-  edit runs: [Runs; 17],
-  edit marks: [Mark],
-) -> Stop {
+  x: Size,
+  edit runs: AllRuns,
+  edit trail: Trail,
+) {
   awake = batch.awake[k]
   var woken = awake & ~@awake
   @awake = awake
   while woken != 0 {
-    runs[woken.trailing_zeros()] = Runs {}
+    edit paths = runs[woken.trailing_zeros()]
+    for lane in 0..lanes { paths.run[lane] = impossible }
+    for age in 0..3 {
+      for lane in 0..lanes { paths.stretches[age][lane] = impossible }
+    }
+
     woken &= woken -% 1
   }
 
-  new_copies = @copies.extend(batch, k, @settled, copy_prices)
+  new_copies = @copies.extend(batch, k, @settled, @copy_prices)
   var lowest = copy @copies.cost
+  edit marks = trail.marks[..]
   if batch.alphas[k] == 255 {
-    @extend_runs(plan, batch, k, :solid, edit runs, edit marks, edit lowest)
+    @extend_runs(groups, batch, k, :solid, edit runs, edit marks, edit lowest)
   } else if batch.alphas[k] == 0 {
-    @extend_runs(plan, batch, k, :clear, edit runs, edit marks, edit lowest)
+    @extend_runs(groups, batch, k, :clear, edit runs, edit marks, edit lowest)
   } else {
-    @extend_runs(plan, batch, k, :translucent, edit runs, edit marks, edit lowest)
+    @extend_runs(groups, batch, k, :translucent, edit runs, edit marks, edit lowest)
   }
 
   @settled = least_of(lowest)
   first_mark = @marks_used
-  var rest = awake, any_best = u16(0)
+  var rest = awake, any_best = u32(0)
   while rest != 0 {
     number = rest.trailing_zeros()
     rest &= rest -% 1
-    best_runs = equal_lanes(runs[number].run, @settled)
-    best_literals = equal_lanes(runs[number].stretches[0], @settled)
     edit mark = marks[@marks_used]
-    (mark.best_runs, mark.best_literals, mark.group) = (best_runs, best_literals, u16(number))
-    any_best |= best_runs | best_literals
+    mark.best_runs = equal_lanes(runs[number].run, @settled)
+    mark.best_literals = equal_lanes(runs[number].stretches[0], @settled)
+    mark.group = u16(number)
+    any_best |= u32(mark.best_runs | mark.best_literals)
     @marks_used += 1
   }
 
-  best_copies = equal_lanes(@copies.cost, @settled)
-  Stop { first_mark, awake, new_copies, best_copies: if any_best == 0 { best_copies } else { 0 } }
+  // Who wins can't be predicted, so this has no branch. The mask is all ones if no entry won.
+  no_best = (any_best -% 1) >> 16
+  best_copy = ((u32(equal_lanes(@copies.cost, @settled)) & no_best) | 8).trailing_zeros()
+  @copied = batch.copied[best_copy][k]
+  trail.stops[@stops_used] = Stop { x, first_mark, awake, new_copies, best_copy: u8(best_copy) }
+  @stops_used += 1
 }
 
 inline fn Walk.extend_runs(
   self,
-  plan: Plan,
+  groups: Groups,
   batch: Batch,
   k: Int,
   opacity: Opacity,
-  edit runs: [Runs; 17],
+  edit runs: AllRuns,
   edit marks: [Mark],
   edit lowest: Lanes,
 ) {
@@ -243,11 +202,11 @@ inline fn Walk.extend_runs(
   while rest != 0 {
     number = rest.trailing_zeros()
     rest &= rest -% 1
-    group = plan.groups[number]
+    group = groups[number]
     edit paths = runs[number]
     var error = [F32(0); lanes], opened = [F32(0); lanes]
     for lane in 0..lanes { error[lane] = group.error(lane, batch.pulls, k, opacity) }
-    for lane in 0..lanes { opened[lane] = paths.stretches[2][lane] + plan.run_price }
+    for lane in 0..lanes { opened[lane] = paths.stretches[2][lane] + @run_price }
     marks[next_mark].new_runs = lesser_lanes(opened, paths.run)
     next_mark += 1
     for lane in 0..lanes {

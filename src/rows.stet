@@ -4,12 +4,15 @@
 // before it, and a copy from the row above. A step costs its pixels' squared errors, plus its price
 // for the bits that it takes. paths.stet searches a row, and this follows the cheapest path back.
 
+import hint
 import parallel
+import cpu/simd512
 import ./canvas { Canvas }
-import ./groups
+import ./groups { Group, max_groups }
 import ./looks { Look }
-import ./paths { Plan, Trail, copy_shifts }
+import ./paths { Stop, Trail, no_copy }
 import ./picture { Color }
+import ./strips { Plan, copy_shifts }
 
 // What each kind of step costs, in squared error. `literals` has a price for each palette entry.
 pub data Prices { literals: List<F32>, run: F32, copies: [F32; 3] }
@@ -51,7 +54,10 @@ fn plan_for(canvas: Canvas, palette: [Color], prices: Prices) -> Plan {
   grouped = groups.groups_of(palette, prices.literals, canvas.backgrounds)
   near = groups.near_groups(grouped, canvas.cells, prices.run)
   var entries = [Look { light: 0, dark: 0 }; 256]
-  for index, color in palette { entries[index] = Look(color, canvas.backgrounds).as_entry() }
+  for index, color in palette {
+    entries[index] = Look(color, canvas.backgrounds).as_entry(u8(index))
+  }
+
   Plan {
     swatches: canvas.swatches,
     groups: grouped,
@@ -68,14 +74,23 @@ fn Usage.add(edit self, other: Usage) {
   @runs += other.runs
 }
 
-fn choose_band(plan: Plan, numbers: [u32], width: Size, edit indexes: [u8], edit usage: Usage) {
-  var trail = Trail(width)
+simd fn choose_band(
+  plan: Plan,
+  numbers: [u32],
+  width: Size,
+  edit indexes: [u8],
+  edit usage: Usage,
+) {
+  simd512.enable()
+
+  // A list's items can straddle cache lines, but a local array's don't.
+  var aligned = [Group {}; max_groups], trail = Trail(width), above = List<u8>()
+  aligned[..plan.groups.size].copy_from(plan.groups)
   for start in 0..numbers.size by width {
-    indexes.edit_split(start, (edit done, edit rest) => {
-      above = done.last_items(width)
-      trail.search(plan, numbers[start..start + width], above)
-      follow_back(plan, trail, above, edit rest[..width], edit usage)
-    })
+    stops = trail.search(plan, aligned, numbers[start..start + width], above)
+    follow_back(plan, trail, stops, above, edit indexes[start..start + width], edit usage)
+    above.clear()
+    above.extend(indexes[start..start + width])
   }
 }
 
@@ -84,14 +99,28 @@ type StepKind = literal | run | copy_above
 // How the cheapest path through a pixel ends. `place` is a copy's number, or an entry's lane.
 data Ending { kind: StepKind, index: u8, group: Int, place: Int }
 
-fn follow_back(plan: Plan, trail: Trail, above: [u8], edit row: [u8], edit usage: Usage) {
-  var end = row.size
+simd fn follow_back(
+  plan: Plan,
+  trail: Trail,
+  stop_count: Size,
+  above: [u8],
+  edit row: [u8],
+  edit usage: Usage,
+) {
+  hint.no_inline()
+  stops = trail.stops[..stop_count]
+  var end = row.size, at = stops.size - 1
   while end > 0 {
-    Ending { kind, index, group, place } = ending_at(plan, trail, above, end - 1)
+    while stops[at].x >= end { at -= 1 }
+    Ending { kind, index, group, place } = ending_at(plan, trail, stops[at], above, end - 1)
     var start = end - 1
     match kind {
       :copy_above => {
-        while trail.stops[start].new_copies & (u16(1) << place) == 0 { start -= 1 }
+        while stops[at].new_copies & (u16(1) << place) == 0 {
+          start = stops[at].x - 1
+          at -= 1
+        }
+
         start -= 2
         shift = copy_shifts[place]
         row[start..end].copy_from(above[start + shift..end + shift])
@@ -104,10 +133,10 @@ fn follow_back(plan: Plan, trail: Trail, above: [u8], edit row: [u8], edit usage
       :run => {
         earlier_groups = (u32(1) << group) - 1
         loop {
-          stop = trail.stops[start]
-          mark = trail.marks[stop.first_mark + (stop.awake & earlier_groups).count_ones()]
+          mark = trail.marks[stops[at].first_mark + (stops[at].awake & earlier_groups).count_ones()]
           if mark.new_runs & (u16(1) << place) != 0 { break }
-          start -= 1
+          start = stops[at].x - 1
+          at -= 1
         }
 
         start -= 3
@@ -115,7 +144,8 @@ fn follow_back(plan: Plan, trail: Trail, above: [u8], edit row: [u8], edit usage
         usage.runs += 1
 
         // If the cheapest path through the first pixel gives it this color, it needs no literal.
-        if ending_at(plan, trail, above, start).index == index {
+        while stops[at].x > start { at -= 1 }
+        if ending_at(plan, trail, stops[at], above, start).index == index {
           start += 1
         } else {
           usage.literals[index] += 1
@@ -127,10 +157,9 @@ fn follow_back(plan: Plan, trail: Trail, above: [u8], edit row: [u8], edit usage
   }
 }
 
-inline fn ending_at(plan: Plan, trail: Trail, above: [u8], x: Int) -> Ending {
-  stop = trail.stops[x]
-  if stop.best_copies != 0 {
-    place = stop.best_copies.trailing_zeros()
+inline fn ending_at(plan: Plan, trail: Trail, stop: Stop, above: [u8], x: Int) -> Ending {
+  if stop.best_copy != no_copy {
+    place = Int(stop.best_copy)
     return Ending { kind: :copy_above, index: above[x + copy_shifts[place]], group: 0, place }
   }
 
