@@ -1,11 +1,12 @@
 // Makes one version of a sticker, from a starting palette and a price for each bit.
 
 import ./canvas { Canvas }
-import ./looks { Backgrounds, ErrorSums, Level }
-import ./palette { Tally }
+import ./looks { ErrorSums, Level }
+import ./nearest
 import ./picture { Color, clear }
 import ./png/encode { Indexed }
-import ./rows { Prices, Usage }
+import ./rows { Choice, Prices, Usage }
+import ./tallies
 
 const rounds = 3
 
@@ -28,7 +29,7 @@ pub fn error_of(canvas: Canvas, indexed: Indexed) -> Level {
 // The rows and the palette take turns. Entries that form runs get cheaper, and move to the middle
 // of the pixels that they were given. Those that don't get dearer, until no pixel uses them.
 pub fn quantize(canvas: Canvas, start: [Color], bit_price: F64) -> Indexed {
-  (image, backgrounds) = (canvas.image, canvas.backgrounds)
+  image = canvas.image
   var colors = start.list(), indexes = List<u8>()
   var usage = Usage {
     literals: List.filled(start.size, 1),
@@ -36,10 +37,20 @@ pub fn quantize(canvas: Canvas, start: [Color], bit_price: F64) -> Indexed {
     copies: [start.size; 3],
   }
 
-  for _ in 0..rounds {
-    choice = rows.choose(canvas, colors, prices_for(usage, image.width, bit_price))
-    (indexes, usage) = (choice.indexes, choice.usage)
-    colors = recenter(image.pixels, colors, edit indexes, edit usage.literals, backgrounds)
+  for round in 1..=rounds {
+    if bit_price == 0.0 {
+      indexes = nearest.choose(canvas, colors)
+    } else {
+      Choice { indexes: chosen, usage: used } =
+        rows.choose(canvas, colors, prices_for(usage, image.width, bit_price))
+
+      (indexes, usage) = (chosen, used)
+    }
+
+    kept = recenter(canvas, colors, indexes)
+    colors = kept.map(entry => entry.color)
+    usage.literals = kept.map(entry => usage.literals[entry.old_index])
+    if round == rounds { renumber(edit indexes, kept) }
   }
 
   Indexed { width: image.width, height: image.height, palette: colors, indexes }
@@ -71,20 +82,14 @@ fn price_of(count: Int, steps: F64, extra_bits: F64, bit_price: F64) -> F32 {
   F32((max((steps / (F64(count) + 0.5)).log2(), 1.0) + extra_bits) * bit_price)
 }
 
-// Returns the entries that are in use, each moved to suit its pixels, and renumbers `indexes` and
-// `literals` to match. A clear entry stays clear and a solid one solid. They come out in order of
-// alpha, which is how a PNG file holds them most cheaply.
-fn recenter(
-  pixels: [Color],
-  colors: [Color],
-  edit indexes: [u8],
-  edit literals: List<Int>,
-  backgrounds: Backgrounds,
-) -> List<Color> {
-  var tallies = List.filled(colors.size, Tally())
-  for i, color in pixels { tallies[indexes[i]].add(color, 1) }
-  var kept = List<(Int, Color)>()
-  for index, tally in tallies {
+data Kept { old_index: Int, color: Color }
+
+// Returns the entries that are in use, each moved to suit its pixels. A clear entry stays clear and
+// a solid one solid. They come out in order of alpha, which is how a PNG file holds them most
+// cheaply.
+fn recenter(canvas: Canvas, colors: [Color], indexes: [u8]) -> List<Kept> {
+  var kept = List<Kept>()
+  for index, tally in tallies.tallies_of(canvas.image, indexes) {
     if tally.pixels == 0 { continue }
     alpha = if colors[index].opacity() == :translucent {
       tally.mean_alpha()
@@ -92,13 +97,15 @@ fn recenter(
       colors[index].alpha
     }
 
-    kept.push((index, tally.best_color(alpha, backgrounds)))
+    kept.push(Kept { old_index: index, color: tally.best_color(alpha, canvas.backgrounds) })
   }
 
-  kept.sort_by(((_, color)) => color.alpha)
+  kept.sort_by(entry => entry.color.alpha)
+  kept
+}
+
+fn renumber(edit indexes: [u8], kept: [Kept]) {
   var renumbered = [u8(0); 256]
-  for new_index, entry in kept { renumbered[entry.0] = u8(new_index) }
+  for new_index, entry in kept { renumbered[entry.old_index] = u8(new_index) }
   for edit index in indexes { index = renumbered[index] }
-  literals = kept.map(entry => literals[entry.0])
-  kept.map(entry => entry.1)
 }

@@ -1,6 +1,7 @@
 import ./looks { usual_backgrounds }
 import ./picture { Picture, rgba }
 import ./samples { Paint, SmallSide, badge, painted }
+import ./palette
 
 fn quantized(image: Picture, palette_size: Size, bit_price: F64) -> Indexed {
   canvas = Canvas(image, usual_backgrounds)

@@ -28,30 +28,35 @@ pub const max_groups = 256 / lanes + 1
 
 pub fn groups_of(palette: [Color], literal_prices: [F32], backgrounds: Backgrounds) -> List<Group> {
   var entries = List.filled_by(palette.size, index => {
-    Entry { index, look: Look(palette[index], backgrounds) }
+    Entry { index, look: Look(palette[index], backgrounds), literal_price: literal_prices[index] }
   })
 
   entries.sort_by_int(entry => Int(entry.look.opacity()))
   solid_start = entries.partition_point(entry => entry.look.opacity() != :solid)
   var groups = List<Group>()
-  add_groups(edit entries[..solid_start], literal_prices, edit groups)
-  add_groups(edit entries[solid_start..], literal_prices, edit groups)
+  add_groups(edit entries[..solid_start], edit groups)
+  add_groups(edit entries[solid_start..], edit groups)
   groups
 }
 
-data Entry { index: Int, look: Look }
+data Entry { index: Int, look: Look, literal_price: F32 = 0.0 }
+
+// Puts up to sixteen entries in a group, in the order given and with no prices.
+pub fn group_of(indexes: [u8], palette: [Color], backgrounds: Backgrounds) -> Group {
+  Group(indexes.map(index => Entry { index, look: Look(palette[index], backgrounds) }))
+}
 
 // Keeps cutting across the channel that varies most.
-fn add_groups(edit entries: [Entry], literal_prices: [F32], edit groups: List<Group>) {
+fn add_groups(edit entries: [Entry], edit groups: List<Group>) {
   needed = entries.size.ceil_div(lanes)
-  if needed == 1 { groups.push(Group(entries, literal_prices)) }
+  if needed == 1 { groups.push(Group(entries)) }
   if needed <= 1 { return }
   spreads = List.filled_by(6, channel => spread_of(entries, channel))
   widest = spreads.find_max_by(spread => spread) else never
   entries.sort_by_int(entry => entry.look.level(widest))
   middle = (entries.size * (needed / 2)).ceil_div(needed)
-  add_groups(edit entries[..middle], literal_prices, edit groups)
-  add_groups(edit entries[middle..], literal_prices, edit groups)
+  add_groups(edit entries[..middle], edit groups)
+  add_groups(edit entries[middle..], edit groups)
 }
 
 fn spread_of(entries: [Entry], channel: Int) -> Int {
@@ -65,7 +70,7 @@ fn spread_of(entries: [Entry], channel: Int) -> Int {
   (squares * entries.size - sum * sum) * looks.channel_weights[channel % 3]
 }
 
-fn Group.new(entries: [Entry], literal_prices: [F32]) -> Group {
+fn Group.new(entries: [Entry]) -> Group {
   var group = Group {}
   for lane, entry in entries {
     var norms = [F32(0); 2]
@@ -82,7 +87,7 @@ fn Group.new(entries: [Entry], literal_prices: [F32]) -> Group {
     }
 
     group.dark_norm[lane] = norms[1]
-    group.literal_price[lane] = literal_prices[entry.index]
+    group.literal_price[lane] = entry.literal_price
     group.indexes[lane] = i32(entry.index)
   }
 

@@ -36,7 +36,7 @@ pub fn palettes(canvas: Canvas, sizes: [Size]) -> List<List<Color>> {
 }
 
 // The sums that give the best color for a group of pixels. Channels are multiplied by alpha.
-pub type Tally { pub readonly pixels: Int = 0, alpha: Int = 0, channels: [Int; 3] = [0; 3] }
+pub data Tally { pixels: Int = 0, alpha: Int = 0, channels: [Int; 3] = [0; 3] }
 
 pub fn Tally.new() -> Tally { Tally {} }
 
@@ -47,6 +47,12 @@ pub fn Tally.add(edit self, color: Color, pixels: Int) {
   @channels[0] += coverage * color.red
   @channels[1] += coverage * color.green
   @channels[2] += coverage * color.blue
+}
+
+pub inline fn Tally.merge(edit self, other: Tally) {
+  @pixels += other.pixels
+  @alpha += other.alpha
+  for channel in 0..3 { @channels[channel] += other.channels[channel] }
 }
 
 pub fn Tally.mean_alpha(self) -> u8 {

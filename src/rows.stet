@@ -182,4 +182,4 @@ inline fn ending_at(plan: Plan, trail: Trail, stop: Stop, above: [u8], x: Int) -
 
 // Of entries that cost the same, the one with the lowest rank is chosen. Any order would do as
 // well, but another would change the bytes that a picture gets.
-fn tie_rank(index: u8) -> Int { index.rotate_right(3) }
+pub fn tie_rank(index: u8) -> Int { index.rotate_right(3) }

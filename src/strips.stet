@@ -111,7 +111,7 @@ inline fn lanes_at(strip: [u32], at: Int) -> [u32; lanes] {
   values
 }
 
-inline fn levels_of(light: [u32; lanes], dark: [u32; lanes]) -> [Lanes; 6] {
+pub inline fn levels_of(light: [u32; lanes], dark: [u32; lanes]) -> [Lanes; 6] {
   var levels = [[F32(0); lanes]; 6]
   for channel in 0..3 {
     for k in 0..lanes {
