@@ -1,7 +1,7 @@
 // How a picture looks on the chat's backgrounds, and how far one picture looks from another.
 
 import cpu/simd512
-import ./picture { Color, Opacity, Picture, clear, rgba }
+import ./picture { Color, Opacity, clear, rgba }
 
 pub data Rgb { red: u8, green: u8, blue: u8 }
 
@@ -37,13 +37,9 @@ fn blend(front: u8, back: u8, alpha: u8) -> u8 {
   u8((u16(front) * alpha + u16(back) * (255 - alpha) + 127) / 255)
 }
 
-pub fn flatten(image: Picture, background: Rgb) -> Picture {
-  pixels = image.pixels.map(color => {
-    shown = shown_on(color, background)
-    rgba(shown.red, shown.green, shown.blue, 255)
-  })
-
-  Picture { width: image.width, height: image.height, pixels }
+pub inline fn solid_on(color: Color, background: Rgb) -> Color {
+  shown = shown_on(color, background)
+  rgba(shown.red, shown.green, shown.blue, 255)
 }
 
 // A color as it's shown on each background, with red in the lowest byte. The top byte of `light` is

@@ -5,7 +5,7 @@ import server/scenarios {
 }
 import ./picture { Picture, rgba }
 import ./png/encode
-import ./samples { badge, painted }
+import ./samples { badge, flatten, painted }
 
 const badge_file = encode.encode_full_color(badge(16))
 
@@ -30,8 +30,8 @@ test "it writes a sticker under the cap, and a preview on each background" with 
     expect run_command("art/안녕.png out --cap 0.4K --max-error 20").exit_code == 0
     expect file_at("out/안녕.png").size <= 400 < badge_file.size
     fitted = picture_at("out/안녕.png")
-    expect picture_at("out/안녕.on-light.png") == looks.flatten(fitted, usual_backgrounds.light)
-    expect picture_at("out/안녕.on-dark.png") == looks.flatten(fitted, usual_backgrounds.dark)
+    expect picture_at("out/안녕.on-light.png") == flatten(fitted, usual_backgrounds.light)
+    expect picture_at("out/안녕.on-dark.png") == flatten(fitted, usual_backgrounds.dark)
   })
 }
 

@@ -1,6 +1,7 @@
 // Pictures for the tests of several modules.
 
 import random
+import ./looks { Rgb }
 import ./picture { Color, Picture, Side, clear, rgba }
 
 pub type SmallSide = Int where 1 <= it <= 12
@@ -59,4 +60,13 @@ pub fn patchwork(width: Side, height: Side, seed: u32) -> Picture {
   }
 
   Picture { width, height, pixels }
+}
+
+pub fn flatten(image: Picture, background: Rgb) -> Picture {
+  pixels = image.pixels.map(color => {
+    shown = looks.shown_on(color, background)
+    rgba(shown.red, shown.green, shown.blue, 255)
+  })
+
+  Picture { width: image.width, height: image.height, pixels }
 }

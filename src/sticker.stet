@@ -92,5 +92,5 @@ fn keeps_shape(original: Picture, fitted: Picture) -> Bool {
 
 // Returns a PNG file of the sticker on this background.
 pub fn Sticker.preview(self, background: Rgb) -> List<u8> {
-  encode.encode_full_color(looks.flatten(@picture, background))
+  encode.encode_painted(@picture, color => looks.solid_on(color, background))
 }

@@ -1,6 +1,6 @@
 import ./looks { Level, usual_backgrounds }
 import ./picture { rgba }
-import ./samples { Paint, SmallSide, badge, painted }
+import ./samples { Paint, SmallSide, badge, flatten, painted }
 
 test "any picture is fitted at its smallest size, on any backgrounds" (
   width: SmallSide,
@@ -46,6 +46,6 @@ test "the last check notices a changed shape" {
 test "a preview shows the fitted sticker, and not the original" {
   sticker = fit(badge(24), Limits { cap: 300, max_error: 40 }, usual_backgrounds)
   dark = usual_backgrounds.dark
-  expect decode(sticker.preview(dark)) == looks.flatten(decode(sticker.file), dark)
-  expect decode(sticker.preview(dark)) != looks.flatten(badge(24), dark)
+  expect decode(sticker.preview(dark)) == flatten(decode(sticker.file), dark)
+  expect decode(sticker.preview(dark)) != flatten(badge(24), dark)
 }

@@ -2,9 +2,10 @@
 
 import crc
 import ./chunks { Depth }
+import ./filters
 import ./format { ColorType, Filter }
 import /src/picture { Color, Picture, Side }
-import /src/zlib/deflate { deflate }
+import /src/zlib/deflate { TooLarge, deflate, deflate_within }
 
 pub const max_colors = 256
 
@@ -14,8 +15,11 @@ pub data Indexed { width: Side, height: Side, palette: List<Color>, indexes: Lis
 
 // Solid colors should come last in the palette, since those at its end need no alpha in the file.
 pub fn encode_indexed(image: Indexed) -> List<u8> {
-  // Packing several pixels into a byte helps some pictures, and breaks up the runs of others.
-  unpacked = indexed_file(image, 8)
+  indexed_within(image, none) catch _ { panic("there was no limit") }
+}
+
+// This may give up on a file that would be over `limit` bytes, or it may finish it.
+pub fn indexed_within(image: Indexed, limit: Size?) -> List<u8> fails TooLarge {
   depth: Depth = match image.palette.size {
     1..=2 => 1
     3..=4 => 2
@@ -23,14 +27,17 @@ pub fn encode_indexed(image: Indexed) -> List<u8> {
     else => 8
   }
 
-  if depth == 8 { return unpacked }
-  packed = indexed_file(image, depth)
+  if depth == 8 { return indexed_file(image, 8, limit) }
+
+  // Packing several pixels into a byte helps some pictures, and breaks up the runs of others.
+  (unpacked, packed) = (indexed_file(image, 8), indexed_file(image, depth))
   if packed.size < unpacked.size { packed } else { unpacked }
 }
 
 // The rows aren't filtered, as the differences between indexes mean nothing.
-fn indexed_file(image: Indexed, depth: Depth) -> List<u8> {
+fn indexed_file(image: Indexed, depth: Depth, limit: Size? = none) -> List<u8> {
   var rows = List<u8>()
+  rows.reserve(image.indexes.size + image.height)
   for row in image.indexes.chunks(image.width) {
     rows.push(u8(Int(Filter.plain)))
     pack(row, depth, edit rows)
@@ -43,7 +50,7 @@ fn indexed_file(image: Indexed, depth: Depth) -> List<u8> {
     add_chunk(edit file, "tRNS", image.palette[..last + 1].map(color => color.alpha))
   }
 
-  finish_file(file, rows, image.height)
+  finish_file(file, deflate_within(rows, rows.size / image.height, limit))
 }
 
 fn pack(indexes: [u8], depth: Depth, edit out: List<u8>) {
@@ -57,36 +64,23 @@ fn pack(indexes: [u8], depth: Depth, edit out: List<u8>) {
 
 // Keeps every color exactly, and leaves out alpha if every pixel is solid.
 pub fn encode_full_color(image: Picture) -> List<u8> {
+  full_color_within(image, none) catch _ { panic("there was no limit") }
+}
+
+// This may give up on a file that would be over `limit` bytes, or it may finish it.
+pub fn full_color_within(image: Picture, limit: Size?) -> List<u8> fails TooLarge {
   color_type: ColorType = if image.pixels.all(color => color.alpha == 255) { :rgb } else { :rgba }
-  var rows = List<u8>(), above = List.filled(image.width * color_type.channels, u8(0))
-  for colors in image.pixels.chunks(image.width) {
-    var row = List<u8>()
-    for color in colors {
-      row.extend([color.red, color.green, color.blue, color.alpha][..color_type.channels])
-    }
-
-    choices = Filter.all.map(filter => filtered(filter, row, above, color_type.channels))
-    rows.extend(choices.min_by(choice => roughness(choice[1..])) else never)
-    above = row
-  }
-
-  finish_file(start_file(image.width, image.height, 8, color_type), rows, image.height)
+  rows = filters.filtered_rows(image, color_type.channels, color => color)
+  stream = deflate_within(rows, rows.size / image.height, limit)
+  finish_file(start_file(image.width, image.height, 8, color_type), stream)
 }
 
-// Returns the filter's code, and then the row's differences from its predictions.
-fn filtered(filter: Filter, row: [u8], above: [u8], pixel_size: Size) -> List<u8> {
-  var out: List<u8> = [u8(Int(filter))]
-  for i, byte in row {
-    left = if i < pixel_size { 0 } else { row[i - pixel_size] }
-    corner = if i < pixel_size { 0 } else { above[i - pixel_size] }
-    out.push(byte -% filter.predict(left, above[i], corner))
-  }
-
-  out
+// Writes what `paint` makes of each pixel, as a solid color.
+pub fn encode_painted(image: Picture, paint: pure fn(Color) -> Color) -> List<u8> {
+  rows = filters.filtered_rows(image, ColorType.rgb.channels, paint)
+  stream = deflate(rows, rows.size / image.height)
+  finish_file(start_file(image.width, image.height, 8, :rgb), stream)
 }
-
-// The usual guess at how badly a row will compress.
-fn roughness(differences: [u8]) -> Int { differences.sum(byte => Int(i8.wrap(byte)).abs()) }
 
 fn start_file(width: Side, height: Side, depth: Depth, color_type: ColorType) -> List<u8> {
   var file = format.signature.list()
@@ -97,8 +91,7 @@ fn start_file(width: Side, height: Side, depth: Depth, color_type: ColorType) ->
 
 const max_chunk_size = (1 << 31) - 1
 
-fn finish_file(take file: List<u8>, rows: [u8], height: Side) -> List<u8> {
-  stream = deflate(rows, rows.size / height)
+fn finish_file(take file: List<u8>, stream: [u8]) -> List<u8> {
   for part in stream.chunks(max_chunk_size) { add_chunk(edit file, "IDAT", part) }
   add_chunk(edit file, "IEND", [])
   file

@@ -25,11 +25,11 @@ pub inline fn Filter.predict(self, left: u8, above: u8, corner: u8) -> u8 {
   }
 }
 
-fn paeth(left: u8, above: u8, corner: u8) -> u8 {
-  guess = Int(left) + above - corner
-  from_left = (guess - left).abs()
-  from_above = (guess - above).abs()
-  from_corner = (guess - corner).abs()
-  if from_left <= from_above and from_left <= from_corner { return left }
-  if from_above <= from_corner { above } else { corner }
+// The guess is left + above − corner, and this returns whichever of the three is nearest to it.
+inline fn paeth(left: u8, above: u8, corner: u8) -> u8 {
+  (down, across) = (i16(above) - i16(corner), i16(left) - i16(corner))
+  (from_left, from_above) = (max(down, -down), max(across, -across))
+  from_corner = max(down + across, -(down + across))
+  other = if from_above <= from_corner { above } else { corner }
+  if from_left <= min(from_above, from_corner) { left } else { other }
 }

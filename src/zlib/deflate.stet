@@ -9,21 +9,66 @@ import ./symbols
 
 const usual_block_size = 1 << 18
 
+// About what a block of a busy picture takes.
+const guessed_block_bits = 1 << 18
+
+// The work was given up, since the result would have had at least this many bytes.
+pub data TooLarge { at_least: Int }
+
 // `stride` is the distance from a byte to the one above it in the picture.
 pub fn deflate(bytes: [u8], stride: Size, block_size: Size = usual_block_size) -> List<u8> {
+  deflate_within(bytes, stride, none, block_size) catch _ { panic("there was no limit") }
+}
+
+// Gives up if there's still work to do once the stream is known to be over `limit` bytes. So a
+// stream that it returns may be over the limit too.
+pub fn deflate_within(
+  bytes: [u8],
+  stride: Size,
+  limit: Size?,
+  block_size: Size = usual_block_size,
+) -> List<u8> fails TooLarge {
   require 0 < block_size <= usual_block_size
 
-  parsed = parallel.filled_by(max(bytes.size, 1).ceil_div(block_size), number => {
-    start = number * block_size
-    end = min(start + block_size, bytes.size)
-    history = min(start, max_distance)
-    parse(bytes[start..end], matches.find(bytes[start - history..end], history, stride))
-  })
+  // A sticker's middle is its busiest part, so starting there reaches the limit soonest.
+  count = max(bytes.size, 1).ceil_div(block_size)
+  order = List
+    .filled_by(count, number => number)
+    .sorted_by(number => { ((2 * number + 1) * block_size - bytes.size).abs() })
 
-  var writer = Writer.append_to([0x78, 0xda])
-  for number, tokens in parsed {
-    blocks.write_block(edit writer, tokens, number == parsed.size - 1)
+  var written = List<(Int, Writer)>(), bits = 0
+  while written.size < count {
+    var wanted = count
+    if limit is some(most) {
+      if bits > 8 * most { fail TooLarge { at_least: bits / 8 } }
+      usual = if written.is_empty() { guessed_block_bits } else { bits / written.size }
+      wanted = (8 * most - bits) / usual + 1
+    }
+
+    more = parallel.map(order[written.size..].first_items(wanted), number => {
+      (number, write_block(bytes, number * block_size, block_size, stride))
+    })
+
+    bits += more.sum(((_, block)) => 8 * block.out.size + block.pending)
+    written.append(more)
   }
 
+  written.sort_by(((number, _)) => number)
+  var writer = Writer.append_to([0x78, 0xda])
+  for (_, block) in written { add_bits(edit writer, block) }
   concat([writer.finish(), symbols.adler32(bytes).be_bytes()])
+}
+
+fn write_block(bytes: [u8], start: Size, block_size: Size, stride: Size) -> Writer {
+  end = min(start + block_size, bytes.size)
+  history = min(start, max_distance)
+  tokens = parse(bytes[start..end], matches.find(bytes[start - history..end], history, stride))
+  var writer = Writer.new()
+  blocks.write_block(edit writer, tokens, end == bytes.size)
+  writer
+}
+
+fn add_bits(edit writer: Writer, more: Writer) {
+  for byte in more.out { writer.put(byte, 8) }
+  writer.put(Int.wrap(more.buffer), more.pending)
 }

@@ -68,3 +68,16 @@ test "rows that fill the window, and whose hashes collide, get the plain compres
   bytes = drifting_rows(u32(each(0..4)), 300, 30_000) + noise(6000) + drifting_rows(1, 300, 9000)
   expect_plain_bytes(bytes, 300, 40_000)
 }
+
+test "it only gives up on a stream that would be over the limit" (seed: u32, limit: u8) {
+  bytes = drifting_rows(seed, 30, 1000)
+  whole = deflate(bytes, 30, 150)
+  stream = deflate_within(bytes, 30, Size(limit), 150) catch TooLarge { at_least } {
+    expect limit <= at_least < whole.size
+    return
+  }
+
+  expect stream == whole
+}
+
+expect deflate_within(noise(900), 30, 200, 300) fails TooLarge { .. }
