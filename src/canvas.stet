@@ -8,15 +8,20 @@ import ./picture { Color, Picture }
 // One of the picture's colors, and how many pixels have it.
 pub data Swatch { color: Color, look: Look, cell: u32, pixels: Int }
 
-pub type Canvas {
-  pub readonly image: read Picture,
-  pub readonly backgrounds: Backgrounds,
+pub type Census {
   pub readonly swatches: List<Swatch>,
   pub readonly numbers: List<u32>,  // Each pixel's position in `swatches`.
   pub readonly cells: List<CellBlock>,
 }
 
+// All that a draft is made from, apart from its palette and its price.
+pub data Canvas { image: read Picture, backgrounds: Backgrounds, census: Census }
+
 pub fn Canvas.new(image: Picture, backgrounds: Backgrounds) -> Canvas {
+  Canvas { image, backgrounds, census: Census(image, backgrounds) }
+}
+
+pub fn Census.new(image: Picture, backgrounds: Backgrounds) -> Census {
   var numbering = Numbering(), swatches = List<Swatch>()
   var numbers = List.filled(image.pixels.size, u32(0)), start = 0
   while start < image.pixels.size {
@@ -39,5 +44,5 @@ pub fn Canvas.new(image: Picture, backgrounds: Backgrounds) -> Canvas {
   // A cell takes about as long to prepare as three pixels do to search.
   cells = Cells(swatches.map(swatch => swatch.look), max(image.pixels.size / 64, 256))
   for number, edit swatch in swatches { swatch.cell = cells.numbers[number] }
-  Canvas { image, backgrounds, swatches, numbers, cells: cells.blocks }
+  Census { swatches, numbers, cells: cells.blocks }
 }

@@ -7,7 +7,7 @@ test "each color has one swatch, which counts its pixels" (
   paints: List<Paint>,
 ) {
   image = painted(width, height, paints)
-  Canvas { swatches, numbers, .. } = Canvas(image, usual_backgrounds)
+  Census { swatches, numbers, .. } = Census(image, usual_backgrounds)
   expect numbers.map(number => swatches[number].color) == image.pixels
   for swatch in swatches {
     expect swatch.pixels == image.pixels.count(color => color == swatch.color)

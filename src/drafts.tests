@@ -5,7 +5,11 @@ import ./palette
 
 fn quantized(image: Picture, palette_size: Size, bit_price: F64) -> Indexed {
   canvas = Canvas(image, usual_backgrounds)
-  quantize(canvas, palette.palettes(canvas, [palette_size])[0], bit_price)
+  quantize(
+    canvas,
+    palette.palettes(canvas.census.swatches, [palette_size], canvas.backgrounds)[0],
+    bit_price,
+  )
 }
 
 test "a higher price for bits gives a smaller file with more error" {

@@ -3,15 +3,16 @@
 // Reads the command line and the sticker, and writes the fitted sticker and its two previews.
 import cli
 import colors
+import cores
 import io
 import parallel
 import settings { SizeBase }
 import system
+import ./bisection { Limits }
 import ./looks { Backgrounds, Level, Rgb, usual_backgrounds }
 import ./picture { Picture }
 import ./png/chunks
 import ./png/decode { decode }
-import ./search { Limits }
 import ./sticker { Sticker }
 
 // Nothing is written unless a sticker has been fitted.
@@ -71,7 +72,7 @@ fn run(options: Options) {
     dark: background(options.dark, usual_backgrounds.dark),
   }
 
-  fitted = sticker.fit(original, limits, backgrounds) catch refusal {
+  fitted = sticker.fit(original, limits, backgrounds, cores.count()) catch refusal {
     fail Failure.refused("{options.sticker} is refused: {refusal_text(refusal.smallest, limits)}")
   }
 

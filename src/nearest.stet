@@ -23,16 +23,16 @@ const pixels_at_once = 1 << 17
 pub fn choose(canvas: Canvas, palette: [Color]) -> List<u8> {
   in_order = List.filled_by(palette.size, index => u8(index)).sorted_by(index => tie_rank(index))
   grouped = in_order.chunks(lanes).map(part => groups.group_of(part, palette, canvas.backgrounds))
-  var nearest = List.filled(canvas.swatches.size, Nearest {})
+  var nearest = List.filled(canvas.census.swatches.size, Nearest {})
   nearest.parallel_chunks(colors_at_once, (start, edit part) => {
-    find_nearest(grouped, canvas.swatches[start..start + part.size], edit part)
+    find_nearest(grouped, canvas.census.swatches[start..start + part.size], edit part)
   })
 
   width = canvas.image.width
-  var indexes = List.filled(canvas.numbers.size, u8(0))
+  var indexes = List.filled(canvas.census.numbers.size, u8(0))
   indexes.parallel_chunks(pixels_at_once.round_up(width), (first, edit band) => {
     for start in 0..band.size by width {
-      numbers = canvas.numbers[first + start..first + start + width]
+      numbers = canvas.census.numbers[first + start..first + start + width]
       choose_row(canvas, palette, nearest, numbers, edit band[start..start + width])
     }
   })
@@ -126,7 +126,7 @@ fn choose_row(
 }
 
 fn suits_as_well(canvas: Canvas, number: u32, entry: Color, nearest: Color) -> Bool {
-  color = canvas.swatches[number].color
+  color = canvas.census.swatches[number].color
   color.opacity().may_become(entry.opacity())
     and looks.squared_error(color, entry, canvas.backgrounds)
       == looks.squared_error(color, nearest, canvas.backgrounds)

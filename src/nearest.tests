@@ -14,7 +14,11 @@ fn expect_plain_choice(image: Picture, colors: [Color]) {
 
 test "any picture gets what the plain search gives it when bits are free" (seed: u32, size: u8) {
   image = patchwork(1 + seed % 60, 4, seed)
-  colors = palette.palettes(Canvas(image, usual_backgrounds), [min(4 + Int(size), 256)])[0]
+  colors = palette.palettes(
+    canvas.Census(image, usual_backgrounds).swatches,
+    [min(4 + Int(size), 256)],
+    usual_backgrounds,
+  )[0]
   expect_plain_choice(image, colors)
 }
 

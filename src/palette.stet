@@ -1,6 +1,6 @@
 // Chooses palettes of colors with transparency.
 
-import ./canvas { Canvas }
+import ./canvas
 import ./looks { Backgrounds }
 import ./picture { Color, clear, rgba }
 
@@ -9,18 +9,21 @@ import ./picture { Color, clear, rgba }
 //
 // It starts with one cluster of the solid colors and one of the translucent ones, and keeps
 // splitting whichever cluster has the most error on the two backgrounds.
-pub fn palettes(canvas: Canvas, sizes: [Size]) -> List<List<Color>> {
+pub fn palettes(
+  colors: [canvas.Swatch],
+  sizes: [Size],
+  backgrounds: Backgrounds,
+) -> List<List<Color>> {
   require sizes.is_sorted()
 
-  backgrounds = canvas.backgrounds
-  var swatches = swatches_of(canvas)
+  var swatches = swatches_of(colors, backgrounds)
   solid_start = swatches.partition_point(swatch => swatch.color.alpha < 255)
   var clusters = List<Cluster>()
   for (start, end) in [(0, solid_start), (solid_start, swatches.size)] {
     if start < end { clusters.push(Cluster(swatches, start, end)) }
   }
 
-  has_clear = canvas.swatches.any(swatch => swatch.color.alpha == 0)
+  has_clear = colors.any(swatch => swatch.color.alpha == 0)
   reserved: List<Color> = if has_clear { [clear] } else { [] }
   var found = List<List<Color>>(), can_split = true
   for size in sizes {
@@ -89,8 +92,8 @@ type Point = [F64; 6]
 data Swatch { color: Color, pixels: Int, point: Point }
 
 // Returns the visible colors, in order of alpha.
-fn swatches_of(canvas: Canvas) -> List<Swatch> {
-  var visible = canvas.swatches.filter(swatch => swatch.color.alpha > 0)
+fn swatches_of(colors: [canvas.Swatch], backgrounds: Backgrounds) -> List<Swatch> {
+  var visible = colors.filter(swatch => swatch.color.alpha > 0)
   visible.sort_by_int(swatch => {
     Color { red, green, blue, alpha } = swatch.color
     ((Int(alpha) * 256 + red) * 256 + green) * 256 + blue
@@ -100,7 +103,7 @@ fn swatches_of(canvas: Canvas) -> List<Swatch> {
     Swatch {
       color: swatch.color,
       pixels: swatch.pixels,
-      point: point_of(swatch.color, canvas.backgrounds),
+      point: point_of(swatch.color, backgrounds),
     }
   })
 }

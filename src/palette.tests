@@ -4,7 +4,7 @@ import ./samples { Paint, SmallSide, painted }
 
 fn palettes_of(pixels: [Color], sizes: [Size]) -> List<List<Color>> {
   image = Picture { width: pixels.size, height: 1, pixels }
-  palettes(Canvas(image, usual_backgrounds), sizes)
+  palettes(canvas.Census(image, usual_backgrounds).swatches, sizes, usual_backgrounds)
 }
 
 fn palette_of(pixels: [Color], size: Size) -> Set<Color> { Set.of(palettes_of(pixels, [size])[0]) }

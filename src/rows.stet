@@ -11,7 +11,7 @@ import ./canvas { Canvas }
 import ./groups { Group, max_groups }
 import ./looks { Look }
 import ./paths { Stop, Trail, no_copy }
-import ./picture { Color }
+import ./picture { Color, Picture }
 import ./strips { Plan, copy_shifts }
 
 // What each kind of step costs, in squared error. `literals` has a price for each palette entry.
@@ -26,6 +26,12 @@ pub data Choice { indexes: List<u8>, usage: Usage }
 // first row can't copy from above, so an ordinary sticker is left whole.
 const usual_band_size = 1 << 18
 
+pub fn band_count(image: Picture) -> Size {
+  image.height.ceil_div(band_rows(image, usual_band_size))
+}
+
+fn band_rows(image: Picture, band_size: Size) -> Size { max(band_size / image.width, 1) }
+
 // The palette needs an entry that each pixel may become.
 pub fn choose(
   canvas: Canvas,
@@ -37,12 +43,12 @@ pub fn choose(
 
   plan = plan_for(canvas, palette, prices)
   width = canvas.image.width
-  band_pixels = max(band_size / width, 1) * width
-  var indexes = List.filled(canvas.numbers.size, u8(0))
+  band_pixels = band_rows(canvas.image, band_size) * width
+  var indexes = List.filled(canvas.census.numbers.size, u8(0))
   var usage = Usage { literals: List.filled(palette.size, 0) }
   var parts = List.filled(indexes.size.ceil_div(band_pixels), usage)
   parallel.each_index(parts.size, band => {
-    numbers = canvas.numbers.chunk_up_to(band, band_pixels)
+    numbers = canvas.census.numbers.chunk_up_to(band, band_pixels)
     choose_band(plan, numbers, width, edit indexes.chunk_up_to(band, band_pixels), edit parts[band])
   })
 
@@ -52,14 +58,14 @@ pub fn choose(
 
 fn plan_for(canvas: Canvas, palette: [Color], prices: Prices) -> Plan {
   grouped = groups.groups_of(palette, prices.literals, canvas.backgrounds)
-  near = groups.near_groups(grouped, canvas.cells, prices.run)
+  near = groups.near_groups(grouped, canvas.census.cells, prices.run)
   var entries = [Look { light: 0, dark: 0 }; 256]
   for index, color in palette {
     entries[index] = Look(color, canvas.backgrounds).as_entry(u8(index))
   }
 
   Plan {
-    swatches: canvas.swatches,
+    swatches: canvas.census.swatches,
     groups: grouped,
     near,
     entries,

@@ -3,7 +3,7 @@ import ./looks { Backgrounds, usual_backgrounds }
 import ./palette
 import ./plain_rows
 import ./samples { badge, patchwork }
-import ./picture { Picture, clear, rgba }
+import ./picture { clear, rgba }
 
 fn gray(level: u8, alpha: u8 = 255) -> Color { rgba(level, level, level, alpha) }
 
@@ -137,7 +137,7 @@ fn expect_plain_choice(
   most_bits: Int,
   band_size: Size,
 ) {
-  colors = palette.palettes(canvas, [size])[0]
+  colors = palette.palettes(canvas.census.swatches, [size], canvas.backgrounds)[0]
   var rng = random.new(size)
   all = List.filled_by(4 + colors.size, _ => F32(1 + rng.below(most_bits)) * bit_price)
   prices = Prices { literals: all[4..], run: all[0], copies: [all[1], all[2], all[3]] }

@@ -1,14 +1,15 @@
 // Looks for the draft with the least error that meets the artist's limits.
 
 import parallel
-import ./canvas { Canvas }
+import ./bisection { Bisection, Limits, Trial, bit_price }
+import ./canvas { Canvas, Census }
 import ./drafts
 import ./looks { Backgrounds, Level }
 import ./palette
 import ./picture { Color, Picture }
 import ./png/encode
-
-pub data Limits { cap: Int, max_error: Level } where max_error >= 0
+import ./rows
+import ./zlib/deflate { TooLarge }
 
 pub data Draft { file: List<u8>, error: Level }
 
@@ -18,70 +19,154 @@ pub data Refused { smallest: Int }
 // A large palette sheds entries as bits get dearer, but starting smaller often does better still.
 const palette_sizes: [Size; 6] = [4, 16, 32, 64, 128, 256]
 
-// The prices of a bit that are tried, by step. The first is 0, and the rest run from 1/8 to 2^18.
-const price_steps = 256
-
-fn bit_price(step: Int) -> F64 {
-  if step == 0 { 0.0 } else { (F64(step) / 12.0 - 3.0).exp2() }
-}
-
-pub fn best_draft(image: Picture, limits: Limits, backgrounds: Backgrounds) -> Draft fails Refused {
+// `cores` only decides how many drafts are made ahead of need, and never changes the answer.
+pub fn best_draft(image: Picture, limits: Limits, backgrounds: Backgrounds, cores: Size) -> Draft
+    fails Refused {
   tested claim if succeeds {
     result.file.size <= limits.cap and result.error <= limits.max_error
   }
 
   tested claim if fails Refused(refusal) { refusal.smallest > limits.cap }
 
+  tried = contenders(image, limits, backgrounds, cores)
+  good_enough = tried.filter(draft => draft.error <= limits.max_error)
+  fitting = good_enough.filter(draft => draft.file.size <= limits.cap)
+  if fitting.min_by(draft => (draft.error, draft.file.size)) is some(best) { return best }
+  smallest = good_enough.min_by(draft => draft.file.size) else panic("full color has no error")
+  fail Refused { smallest: smallest.file.size }
+}
+
+// A draft that was given up for being over the cap. It's in full color if it has no recipe.
+data Abandoned { at_least: Int, recipe: Recipe? }
+data Recipe { palette: Int, step: Int }
+
+// Returns every draft that might be the best one to fit, or if none fits, the smallest one.
+fn contenders(
+  image: Picture,
+  limits: Limits,
+  backgrounds: Backgrounds,
+  cores: Size,
+) -> List<Draft> {
+  (exact, (census, all_palettes)) = parallel.both_complete(
+    () => exact_trial(image, limits.cap),
+    () => {
+      found = Census(image, backgrounds)
+      (found, palette.palettes(found.swatches, palette_sizes, backgrounds))
+    },
+  )
+
   // A sticker that fits in full color has no need to lose anything. Then only a palette with an
   // entry for each of its looks could do better, by being as exact and smaller.
-  exact = Draft { file: encode.encode_full_color(image), error: 0 }
-  fewest_colors = if exact.file.size <= limits.cap {
-    looks.count_looks(image.pixels, backgrounds, encode.max_colors + 1)
+  fewest_colors = if exact.outcome is :written(file) and file.size <= limits.cap {
+    looks.count_looks(
+      census.swatches.map(swatch => swatch.color),
+      backgrounds,
+      encode.max_colors + 1,
+    )
   } else {
     0
   }
 
-  good_enough = try_palettes(image, fewest_colors, limits, backgrounds) + [exact]
-  fitting = good_enough.filter(draft => draft.file.size <= limits.cap)
-  if fitting.min_by(draft => (draft.error, draft.file.size)) is some(best) { return best }
-  smallest = good_enough.min_by(draft => draft.file.size) else never
-  fail Refused { smallest: smallest.file.size }
-}
-
-fn try_palettes(
-  image: Picture,
-  fewest_colors: Int,
-  limits: Limits,
-  backgrounds: Backgrounds,
-) -> List<Draft> {
-  if fewest_colors > encode.max_colors { return [] }
-  canvas = Canvas(image, backgrounds)
-  palettes = palette.palettes(canvas, palette_sizes).filter(colors => colors.size >= fewest_colors)
-  parallel.map(palettes, colors => try_prices(canvas, colors, limits)).flatten()
-}
-
-// Bisects for the lowest price that meets both limits, and returns each draft that was within the
-// error limit. The others are never compressed.
-//
-// Until a draft meets both, only the error limit steers this. So a refusal has tried the same
-// drafts whatever the cap was, and a sticker is accepted exactly when the cap is at least the size
-// that a refusal names.
-fn try_prices(canvas: Canvas, colors: [Color], limits: Limits) -> List<Draft> {
-  // Step 0 goes first, since it often settles the matter: it fits, or even it has too much error.
-  var good_enough = List<Draft>(), low = 0, high = price_steps, step = 0
-  while low < high {
-    indexed = drafts.quantize(canvas, colors, bit_price(step))
-    error = drafts.error_of(canvas, indexed)
-    if error > limits.max_error {
-      high = step
-    } else {
-      file = encode.encode_indexed(indexed)
-      if file.size > limits.cap { low = step + 1 } else { high = step }
-      good_enough.push(Draft { file, error })
+  canvas = Canvas { image, backgrounds, census }
+  palettes = all_palettes.filter(colors => colors.size >= fewest_colors)
+  var found = List<Draft>(), abandoned = List<Abandoned>()
+  for number, bisection in bisect(canvas, palettes, limits, cores) {
+    for trial in bisection.path {
+      sort_out(trial, Recipe { palette: number, step: trial.step }, edit found, edit abandoned)
     }
-
-    step = (low + high) / 2
   }
 
-  good_enough
+  sort_out(exact, none, edit found, edit abandoned)
+  if found.any(draft => draft.file.size <= limits.cap) { return found }
+
+  // A refusal names the smallest size, so whatever might have that has to be finished after all.
+  for unfinished in abandoned.sorted_by(draft => draft.at_least) {
+    smallest = found.map(draft => draft.file.size).min()
+    if smallest is some(size) and unfinished.at_least >= size { break }
+    trial = if unfinished.recipe is some(recipe) {
+      try_step(canvas, palettes[recipe.palette], recipe.step, limits.max_error, _ => smallest)
+    } else {
+      exact_trial(image, smallest)
+    }
+
+    if trial.outcome is :written(file) { found.push(Draft { file, error: trial.error }) }
+  }
+
+  found
+}
+
+fn sort_out(
+  trial: Trial,
+  recipe: Recipe?,
+  edit found: List<Draft>,
+  edit abandoned: List<Abandoned>,
+) {
+  match trial.outcome {
+    :too_rough => {}
+    :written(file) => found.push(Draft { file, error: trial.error })
+    :abandoned(at_least) => abandoned.push(Abandoned { at_least, recipe })
+  }
+}
+
+fn exact_trial(image: Picture, limit: Int?) -> Trial {
+  file = encode.full_color_within(image, limit) catch TooLarge { at_least } {
+    return Trial { step: 0, error: 0, outcome: :abandoned(at_least) }
+  }
+
+  Trial { step: 0, error: 0, outcome: :written(file) }
+}
+
+// Takes all of the palettes' bisections forward together.
+fn bisect(canvas: Canvas, palettes: [List<Color>], limits: Limits, cores: Size) -> List<Bisection> {
+  // A draft that's searched in bands keeps several cores busy by itself.
+  at_once = max(cores / rows.band_count(canvas.image), 1)
+  var bisections = List.filled(palettes.size, Bisection())
+  loop {
+    recipes = next_recipes(bisections, at_once, limits)
+    if recipes.is_empty() { return bisections }
+    trials = parallel.map(recipes, recipe => {
+      try_step(canvas, palettes[recipe.palette], recipe.step, limits.max_error, error => {
+        // One that's near the error limit may be the smallest, which a refusal would need.
+        is_far_from_limit = recipe.step == 0 or error.units < limits.max_error.units / 8 * 7
+        if is_far_from_limit { limits.cap } else { none }
+      })
+    })
+
+    for i, trial in take trials { bisections[recipes[i].palette].add(trial, limits) }
+  }
+}
+
+// Has each bisection's next step, and guesses at later ones until there are `at_once` in all. The
+// largest palettes come first, since they take longest.
+fn next_recipes(bisections: [Bisection], at_once: Size, limits: Limits) -> List<Recipe> {
+  var unfinished = bisections.count(bisection => not bisection.is_done()), recipes = List<Recipe>()
+  for number, bisection in reverse bisections {
+    if bisection.is_done() { continue }
+    share = max(at_once - recipes.size, 1).ceil_div(unfinished)
+    for step in bisection.next_steps(share, limits) {
+      recipes.push(Recipe { palette: number, step })
+    }
+
+    unfinished -= 1
+  }
+
+  recipes
+}
+
+// `limit_for` gives the size past which a draft with that error isn't worth finishing.
+fn try_step(
+  canvas: Canvas,
+  colors: [Color],
+  step: Int,
+  max_error: Level,
+  limit_for: fn(Level) -> Int?,
+) -> Trial {
+  indexed = drafts.quantize(canvas, colors, bit_price(step))
+  error = drafts.error_of(canvas, indexed)
+  if error > max_error { return Trial { step, error, outcome: :too_rough } }
+  file = encode.indexed_within(indexed, limit_for(error)) catch TooLarge { at_least } {
+    return Trial { step, error, outcome: :abandoned(at_least) }
+  }
+
+  Trial { step, error, outcome: :written(file) }
 }

@@ -4,7 +4,7 @@ import ./png/decode { decode }
 import ./samples { Paint, SmallSide, badge, painted }
 
 fn best(image: Picture, cap: Int, max_error: Level) -> Draft {
-  best_draft(image, Limits { cap, max_error }, usual_backgrounds)
+  best_draft(image, Limits { cap, max_error }, usual_backgrounds, 4)
 }
 
 fn smallest_size(image: Picture, cap: Int, max_error: Level) -> Int {
@@ -47,7 +47,11 @@ test "a picture that fits in full color loses nothing, whatever error is allowed
 fn plain_search(image: Picture, limits: Limits) -> (Draft?, Int) {
   canvas = Canvas(image, usual_backgrounds)
   var tried = List<Draft>()
-  for colors in palette.palettes(canvas, [4, 16, 32, 64, 128, 256]) {
+  for colors in palette.palettes(
+    canvas.census.swatches,
+    [4, 16, 32, 64, 128, 256],
+    canvas.backgrounds,
+  ) {
     var low = 0, high = 256
     while low < high {
       step = if low == 0 { 0 } else { (low + high) / 2 }

@@ -1,10 +1,11 @@
 // Fits a sticker, and keeps the promises that are made to the artist.
 
+import ./bisection { Limits }
 import ./looks { Backgrounds, Errors, Rgb }
 import ./picture { Color, Picture, clear }
 import ./png/decode { decode }
 import ./png/encode
-import ./search { Limits, Refused }
+import ./search { Refused }
 
 // `picture` is what a reader gets from `file`.
 pub type Sticker {
@@ -13,7 +14,9 @@ pub type Sticker {
   pub readonly errors: Errors,
 }
 
-pub fn fit(original: Picture, limits: Limits, backgrounds: Backgrounds) -> Sticker fails Refused {
+// `cores` is how many to keep busy.
+pub fn fit(original: Picture, limits: Limits, backgrounds: Backgrounds, cores: Size = 1) -> Sticker
+    fails Refused {
   claim if succeeds {
     result.file.size <= limits.cap and decode(result.file) == result.picture
   }
@@ -27,7 +30,7 @@ pub fn fit(original: Picture, limits: Limits, backgrounds: Backgrounds) -> Stick
 
   claim if fails Refused(refusal) { refusal.smallest > limits.cap }
 
-  fit_visible(without_hidden_colors(original), limits, backgrounds)
+  fit_visible(without_hidden_colors(original), limits, backgrounds, cores)
 }
 
 // Whether the size is the same, every clear pixel is still clear, and every solid one still solid.
@@ -45,14 +48,15 @@ pub proof fn hidden_colors_change_nothing(
   b: Picture,
   limits: Limits,
   backgrounds: Backgrounds,
+  cores: Size,
 ) {
   require a.width == b.width, a.height == b.height
   require every i, color in a.pixels {
     color == b.pixels[i] or (color.alpha == 0 and b.pixels[i].alpha == 0)
   }
 
-  claim if outcome(a, limits, backgrounds) returns first {
-    if outcome(b, limits, backgrounds) returns second { first == second }
+  claim if outcome(a, limits, backgrounds, cores) returns first {
+    if outcome(b, limits, backgrounds, cores) returns second { first == second }
   }
 
   prove without_hidden_colors(a) == without_hidden_colors(b)
@@ -60,8 +64,8 @@ pub proof fn hidden_colors_change_nothing(
 
 type Outcome = fitted(Sticker) | refused(Refused)
 
-fn outcome(original: Picture, limits: Limits, backgrounds: Backgrounds) -> Outcome {
-  :fitted(fit(original, limits, backgrounds) catch refusal { return :refused(refusal) })
+fn outcome(original: Picture, limits: Limits, backgrounds: Backgrounds, cores: Size) -> Outcome {
+  :fitted(fit(original, limits, backgrounds, cores) catch refusal { return :refused(refusal) })
 }
 
 fn without_hidden_colors(image: Picture) -> Picture {
@@ -70,8 +74,9 @@ fn without_hidden_colors(image: Picture) -> Picture {
 }
 
 // The search is trusted with nothing but the size: the file is read back and judged afresh.
-fn fit_visible(image: Picture, limits: Limits, backgrounds: Backgrounds) -> Sticker fails Refused {
-  file = search.best_draft(image, limits, backgrounds).file
+fn fit_visible(image: Picture, limits: Limits, backgrounds: Backgrounds, cores: Size) -> Sticker
+    fails Refused {
+  file = search.best_draft(image, limits, backgrounds, cores).file
   fitted = decode(file) catch _ { panic("the fitted file can't be read back") }
   if not keeps_shape(image, fitted) { panic("the fitted sticker lost a clear or solid pixel") }
   errors = looks.errors(image.pixels, fitted.pixels, backgrounds)

@@ -11,7 +11,7 @@ test "any picture is fitted at its smallest size, on any backgrounds" (
   image = painted(width, 2, paints)
   limits = Limits { cap: 0, max_error: Level.units(Int(max_error) * 100) }
   :refused(Refused { smallest }) =
-    outcome(image, limits, backgrounds) else panic("no file is empty")
+    outcome(image, limits, backgrounds, 1) else panic("no file is empty")
   fitted = decode(fit(image, Limits { ..limits, cap: smallest }, backgrounds).file)
   for i, color in image.pixels {
     if color.alpha is 0 | 255 { expect fitted.pixels[i].alpha == color.alpha }

@@ -19,7 +19,7 @@ pub fn encode_indexed(image: Indexed) -> List<u8> {
 }
 
 // This may give up on a file that would be over `limit` bytes, or it may finish it.
-pub fn indexed_within(image: Indexed, limit: Size?) -> List<u8> fails TooLarge {
+pub fn indexed_within(image: Indexed, limit: Int?) -> List<u8> fails TooLarge {
   depth: Depth = match image.palette.size {
     1..=2 => 1
     3..=4 => 2
@@ -35,7 +35,7 @@ pub fn indexed_within(image: Indexed, limit: Size?) -> List<u8> fails TooLarge {
 }
 
 // The rows aren't filtered, as the differences between indexes mean nothing.
-fn indexed_file(image: Indexed, depth: Depth, limit: Size? = none) -> List<u8> {
+fn indexed_file(image: Indexed, depth: Depth, limit: Int? = none) -> List<u8> {
   var rows = List<u8>()
   rows.reserve(image.indexes.size + image.height)
   for row in image.indexes.chunks(image.width) {
@@ -68,7 +68,7 @@ pub fn encode_full_color(image: Picture) -> List<u8> {
 }
 
 // This may give up on a file that would be over `limit` bytes, or it may finish it.
-pub fn full_color_within(image: Picture, limit: Size?) -> List<u8> fails TooLarge {
+pub fn full_color_within(image: Picture, limit: Int?) -> List<u8> fails TooLarge {
   color_type: ColorType = if image.pixels.all(color => color.alpha == 255) { :rgb } else { :rgba }
   rows = filters.filtered_rows(image, color_type.channels, color => color)
   stream = deflate_within(rows, rows.size / image.height, limit)

@@ -25,7 +25,7 @@ pub fn deflate(bytes: [u8], stride: Size, block_size: Size = usual_block_size) -
 pub fn deflate_within(
   bytes: [u8],
   stride: Size,
-  limit: Size?,
+  limit: Int?,
   block_size: Size = usual_block_size,
 ) -> List<u8> fails TooLarge {
   require 0 < block_size <= usual_block_size
@@ -40,9 +40,9 @@ pub fn deflate_within(
   while written.size < count {
     var wanted = count
     if limit is some(most) {
-      if bits > 8 * most { fail TooLarge { at_least: bits / 8 } }
+      if not written.is_empty() and bits / 8 > most { fail TooLarge { at_least: bits / 8 } }
       usual = if written.is_empty() { guessed_block_bits } else { bits / written.size }
-      wanted = (8 * most - bits) / usual + 1
+      wanted = max(most - bits / 8, 0) / usual.ceil_div(8) + 1
     }
 
     more = parallel.map(order[written.size..].first_items(wanted), number => {

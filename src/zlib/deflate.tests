@@ -72,8 +72,8 @@ test "rows that fill the window, and whose hashes collide, get the plain compres
 test "it only gives up on a stream that would be over the limit" (seed: u32, limit: u8) {
   bytes = drifting_rows(seed, 30, 1000)
   whole = deflate(bytes, 30, 150)
-  stream = deflate_within(bytes, 30, Size(limit), 150) catch TooLarge { at_least } {
-    expect limit <= at_least < whole.size
+  stream = deflate_within(bytes, 30, Int(limit), 150) catch TooLarge { at_least } {
+    expect limit < at_least < whole.size
     return
   }
 

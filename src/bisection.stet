@@ -1,0 +1,105 @@
+// Bisects for the lowest price of a bit at which one palette meets both limits.
+//
+// Until a draft meets both, only the error limit steers this. So a refusal has tried the same
+// drafts whatever the cap was, and a sticker is accepted exactly when the cap is at least the size
+// that a refusal names.
+
+import ./looks { Level }
+
+pub data Limits { cap: Int, max_error: Level } where max_error >= 0
+
+// The prices of a bit that are tried, by step. The first is 0, and the rest run from 1/8 to 2^18.
+const price_steps = 256
+
+pub fn bit_price(step: Int) -> F64 {
+  if step == 0 { 0.0 } else { (F64(step) / 12.0 - 3.0).exp2() }
+}
+
+// A draft that's over the error limit is never compressed. One that's `abandoned` is known to have
+// at least that many bytes, which is over the cap.
+pub type Outcome = too_rough | written(List<u8>) | abandoned(Int)
+
+pub data Trial { step: Int, error: Level, outcome: Outcome }
+
+// `path` has the trials that the bisection came to, in order. Those in `ahead` were made on a
+// guess, and count for nothing unless it comes to them.
+pub type Bisection {
+  pub readonly path: List<Trial> = [],
+  ahead: List<Trial> = [],
+  low: Int = 0,
+  high: Int = price_steps,
+}
+
+pub fn Bisection.new() -> Bisection { Bisection {} }
+
+pub fn Bisection.is_done(self) -> Bool { @low >= @high }
+
+// Step 0 goes first, since it often settles the matter: it fits, or even it has too much error.
+fn step_between(low: Int, high: Int) -> Int {
+  if low == 0 { 0 } else { (low + high) / 2 }
+}
+
+pub fn Bisection.add(edit self, take trial: Trial, limits: Limits) {
+  @ahead.push(trial)
+  while not @is_done() {
+    at = @ahead.find_where(made => made.step == step_between(@low, @high)) else return
+    next = @ahead.remove(at)
+    if next.is_too_large(limits) { @low = next.step + 1 } else { @high = next.step }
+    @path.push(next)
+  }
+}
+
+fn Trial.is_too_large(self, limits: Limits) -> Bool {
+  match @outcome {
+    :too_rough => false
+    :written(file) => file.size > limits.cap
+    :abandoned(_) => true
+  }
+}
+
+// Returns the step that's needed next, and then those that are likely to follow it.
+pub fn Bisection.next_steps(self, most: Size, limits: Limits) -> List<Int> {
+  if @path.is_empty() { return [0] }
+  var steps = List<Int>(), low = @low, high = @high
+  known = (@path + @ahead).sorted_by(trial => trial.step)
+  while low < high and steps.size < most {
+    step = step_between(low, high)
+    made = known.first_where(trial => trial.step == step)
+    if made is none { steps.push(step) }
+    is_too_large = made?.is_too_large(limits) else seems_too_large(known, step, limits)
+    if is_too_large { low = step + 1 } else { high = step }
+  }
+
+  steps
+}
+
+// Guesses from the trials on either side, or from how stickers usually go. A wrong guess only
+// wastes time. `known` is in order, and starts with step 0, which was too large.
+fn seems_too_large(known: [Trial], step: Int, limits: Limits) -> Bool {
+  squares = known.map(trial => (bit_price(trial.step), F64(trial.error.units).powi(2)))
+  if interpolate(squares, bit_price(step), 800.0) > F64(limits.max_error.units).powi(2) {
+    return false
+  }
+
+  // Prices below step 64 make little difference to the size.
+  sizes = known.filter_map(trial => {
+    size = match trial.outcome {
+      :too_rough => return none
+      :written(file) => file.size
+      :abandoned(at_least) => 2 * at_least
+    }
+
+    (F64(max(trial.step, 64)), F64(size).ln())
+  })
+
+  interpolate(sizes, F64(step), -0.01).exp() > F64(limits.cap)
+}
+
+// Follows the line between the points on either side of `x`, or `slope` after the last one.
+fn interpolate(points: [(F64, F64)], x: F64, slope: F64) -> F64 {
+  before = points.last_where(point => point.0 <= x) else points[0]
+  after = points.first_where(point => point.0 > max(x, before.0))
+    else return before.1 + slope * (x - before.0)
+
+  before.1 + (after.1 - before.1) * (x - before.0) / (after.0 - before.0)
+}
