@@ -37,12 +37,38 @@ fn read_pass(contents: Contents, pass: Pass, stored: [u8], edit pixels: [Color])
     above.copy_from(row)
     row.copy_from(stored[start + 1..start + 1 + row_size])
     unfilter(filter, edit row, above, pass.pixel_bits.ceil_div(8))
-    y = pass.grid.top + number * pass.grid.down
+    first = (pass.grid.top + number * pass.grid.down) * contents.header.width + pass.grid.left
+    if pass.grid.across == 1
+        and read_usual_row(contents, row, edit pixels[first..first + pass.columns]) {
+      continue
+    }
+
     for column in 0..pass.columns {
-      x = pass.grid.left + column * pass.grid.across
-      pixels[y * contents.header.width + x] = color_at(contents, row, column)
+      pixels[first + column * pass.grid.across] = color_at(contents, row, column)
     }
   }
+}
+
+// Does what `color_at` does for a whole row, and returns false if it isn't of a common kind.
+simd fn read_usual_row(contents: Contents, row: [u8], edit pixels: [Color]) -> Bool {
+  Header { depth, color_type, .. } = contents.header
+  if depth != 8 or not contents.clear_samples.is_empty() { return false }
+  if color_type == :rgba and row.size == 4 * pixels.size {
+    for x, edit pixel in pixels {
+      pixel = rgba(row[4 * x], row[4 * x + 1], row[4 * x + 2], row[4 * x + 3])
+    }
+  } else if color_type == :rgb and row.size == 3 * pixels.size {
+    for x, edit pixel in pixels {
+      pixel = rgba(row[3 * x], row[3 * x + 1], row[3 * x + 2], 255)
+    }
+  } else if color_type == :indexed and row.size == pixels.size {
+    palette = contents.palette[..]
+    for x, edit pixel in pixels { pixel = palette.get(row[x]) else fail Unreadable.bad_palette }
+  } else {
+    return false
+  }
+
+  true
 }
 
 type Offset = Int where 0 <= it < 8
@@ -105,9 +131,22 @@ fn unpack(stream: [u8], passes: [Pass]) -> List<u8> {
   inflate.inflate(stream, size) catch _ { fail Unreadable.bad_pixels }
 }
 
-fn unfilter(filter: Filter, edit row: [u8], above: [u8], pixel_size: Int) {
+simd fn unfilter(filter: Filter, edit row: [u8], above: [u8], pixel_size: Int) {
   require above.size == row.size, pixel_size >= 1
 
+  match filter {
+    :plain => {}
+    :above => for i in 0..row.size { row[i] +%= above[i] }
+    :left => add_predictions(:left, edit row, above, pixel_size)
+    :average => add_predictions(:average, edit row, above, pixel_size)
+    :paeth => add_predictions(:paeth, edit row, above, pixel_size)
+  }
+}
+
+inline fn add_predictions(filter: Filter, edit row: [u8], above: [u8], pixel_size: Int) {
+  require above.size == row.size, pixel_size >= 1
+
+  if pixel_size == 4 and row.size % 4 == 0 { return add_to_quads(filter, edit row, above) }
   for i in 0..row.size {
     (left, corner) = if i < pixel_size {
       (u8(0), u8(0))
@@ -116,6 +155,24 @@ fn unfilter(filter: Filter, edit row: [u8], above: [u8], pixel_size: Int) {
     }
 
     row[i] +%= filter.predict(left, above[i], corner)
+  }
+}
+
+// Each pixel waits for the one before, but its four channels can go side by side in a vector.
+inline fn add_to_quads(filter: Filter, edit row: [u8], above: [u8]) {
+  require above.size == row.size
+
+  var left = [i32(0); 4], corner = [i32(0); 4]
+  for x in 0..row.size / 4 {
+    var up = [i32(0); 4], stored = [i32(0); 4]
+    for k in 0..4 { up[k] = above[4 * x + k] }
+    for k in 0..4 { stored[k] = row[4 * x + k] }
+    for k in 0..4 {
+      left[k] = (stored[k] +% filter.predict_wide(left[k], up[k], corner[k])) & 0xff
+    }
+
+    for k in 0..4 { row[4 * x + k] = u8.wrap(left[k]) }
+    corner = up
   }
 }
 

@@ -52,6 +52,20 @@ test "undoes each filter" {
   expect pixels[2..] == expected.map(level => gray(u8(level)))
 }
 
+test "four channels at a time are unfiltered as each one is by itself" (
+  filter: Filter,
+  stored: [u8; 12],
+  above: [u8; 12],
+) {
+  var row = copy stored
+  unfilter(filter, edit row, above, 4)
+  for channel in 0..4 {
+    var alone = List.filled_by(3, x => stored[4 * x + channel])
+    unfilter(filter, edit alone, List.filled_by(3, x => above[4 * x + channel]), 1)
+    expect alone == List.filled_by(3, x => row[4 * x + channel])
+  }
+}
+
 test "puts an interlaced picture's passes in their places" {
   rows: List<u8> = [0, 1, 0, 3, 0, 7, 9, 0, 2, 0, 8, 0, 4, 5, 6]
   expect pixels_of(header(3, 3, 8, 0, interlace: 1), rows)

@@ -33,3 +33,24 @@ inline fn paeth(left: u8, above: u8, corner: u8) -> u8 {
   other = if from_above <= from_corner { above } else { corner }
   if from_left <= min(from_above, from_corner) { left } else { other }
 }
+
+// The same as `predict`, for bytes that are kept in wider lanes. With bytes, nothing wraps.
+pub inline fn Filter.predict_wide(self, left: i32, above: i32, corner: i32) -> i32 {
+  match self {
+    :plain => 0
+    :left => left
+    :above => above
+    :average => (left +% above) >> 1
+    :paeth => {
+      (down, across) = (above -% corner, left -% corner)
+      (from_left, from_above) = (max(down, 0 -% down), max(across, 0 -% across))
+      from_corner = max(down +% across, 0 -% (down +% across))
+      other = if from_above <= from_corner { above } else { corner }
+      if from_left <= min(from_above, from_corner) { left } else { other }
+    }
+  }
+}
+
+test "a wide prediction is the same" (filter: Filter, left: u8, above: u8, corner: u8) {
+  expect filter.predict_wide(left, above, corner) == filter.predict(left, above, corner)
+}

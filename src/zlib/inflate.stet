@@ -78,7 +78,21 @@ fn read_tokens(edit reader: Reader, codes: Codes, size: Size, edit output: List<
     distance = read_number(edit reader, symbols.distance_spans, distance_symbol)
     if not (1 <= distance <= output.size) { fail Damaged.bad_distance }
     if length > size - output.size { fail Damaged.wrong_size }
-    for _ in 0..length { output.push(output[output.size - distance]) }
+    repeat(edit output, distance, length)
+  }
+}
+
+// What's been copied repeats too, so each piece can be twice as long as the last.
+inline fn repeat(edit output: List<u8>, distance: Size, length: Size) {
+  require 1 <= distance <= output.size
+
+  from = output.size - distance
+  var at = output.size
+  output.grow_by(length, output[from])
+  while distance > 1 and at < output.size {
+    piece = min(at - from, output.size - at)
+    output.copy_items(from, at, piece)
+    at += piece
   }
 }
 

@@ -76,14 +76,16 @@ pub fn codes_for(lengths: [CodeLength]) -> List<u16> {
   codes
 }
 
-pub fn adler32(bytes: [u8]) -> u32 {
+pub simd fn adler32(bytes: [u8]) -> u32 {
   var low = u32(1), high = u32(0)
 
-  // 5,552 is the most bytes that can be added before a sum could wrap.
+  // 5,552 is the most bytes that can be added before a sum could wrap. `high` adds up every value
+  // that `low` takes, so it gets each byte once for every byte from there to the end.
   for chunk in bytes.chunks(5552) {
-    for byte in chunk {
+    high +%= low *% u32(chunk.size)
+    for i, byte in chunk {
       low +%= u32(byte)
-      high +%= low
+      high +%= u32(byte) *% u32.wrap(chunk.size - i)
     }
 
     low %= 65521
@@ -94,6 +96,7 @@ pub fn adler32(bytes: [u8]) -> u32 {
 }
 
 expect adler32("Wikipedia") == 0x11e6_0398
+expect adler32(List.filled(20_000, u8(255))) == 0x9f51d664
 expect length_spans[27] == Span { first: 227, extra_bits: 5 }
 expect distance_spans[29] == Span { first: 24577, extra_bits: 13 }
 
