@@ -49,7 +49,7 @@ pub fn Bisection.add(edit self, take trial: Trial, limits: Limits) {
   }
 }
 
-fn Trial.is_too_large(self, limits: Limits) -> Bool {
+pub fn Trial.is_too_large(self, limits: Limits) -> Bool {
   match @outcome {
     :too_rough => false
     :written(file) => file.size > limits.cap

@@ -8,7 +8,6 @@ import ./looks { Backgrounds, Level }
 import ./palette
 import ./picture { Color, Picture }
 import ./png/encode
-import ./rows
 import ./zlib/deflate { TooLarge }
 
 pub data Draft { file: List<u8>, error: Level }
@@ -47,30 +46,32 @@ fn contenders(
   backgrounds: Backgrounds,
   cores: Size,
 ) -> List<Draft> {
-  (exact, (census, all_palettes)) = parallel.both_complete(
-    () => exact_trial(image, limits.cap),
-    () => {
-      found = Census(image, backgrounds)
-      (found, palette.palettes(found.swatches, palette_sizes, backgrounds))
-    },
-  )
-
   // A sticker that fits in full color has no need to lose anything. Then only a palette with an
   // entry for each of its looks could do better, by being as exact and smaller.
-  fewest_colors = if exact.outcome is :written(file) and file.size <= limits.cap {
-    looks.count_looks(
-      census.swatches.map(swatch => swatch.color),
-      backgrounds,
-      encode.max_colors + 1,
-    )
+  (exact, searched) = if seems_roomy(image, limits.cap) {
+    first = exact_trial(image, limits.cap)
+    fewest_colors = if first.is_too_large(limits) {
+      0
+    } else {
+      looks.count_looks(image.pixels, backgrounds, encode.max_colors + 1)
+    }
+
+    if fewest_colors > encode.max_colors and first.outcome is :written(file) {
+      return [Draft { file, error: 0 }]
+    }
+
+    (first, search_palettes(image, fewest_colors, limits, backgrounds, cores))
   } else {
-    0
+    parallel.both_complete(
+      () => exact_trial(image, limits.cap),
+      () => search_palettes(image, 0, limits, backgrounds, cores),
+    )
   }
 
+  Searched { census, palettes, bisections } = take searched
   canvas = Canvas { image, backgrounds, census }
-  palettes = all_palettes.filter(colors => colors.size >= fewest_colors)
   var found = List<Draft>(), abandoned = List<Abandoned>()
-  for number, bisection in bisect(canvas, palettes, limits, cores) {
+  for number, bisection in bisections {
     for trial in bisection.path {
       sort_out(trial, Recipe { palette: number, step: trial.step }, edit found, edit abandoned)
     }
@@ -93,6 +94,37 @@ fn contenders(
   }
 
   found
+}
+
+// Full color takes about a byte for each pixel that's unlike those before and above it. A wrong
+// guess only wastes time.
+fn seems_roomy(image: Picture, cap: Int) -> Bool {
+  var unlike = 0
+  for at in image.width..image.pixels.size {
+    color = image.pixels[at].packed()
+    unlike += Int(
+      (color != image.pixels[at - 1].packed()) & (color != image.pixels[at - image.width].packed())
+    )
+  }
+
+  cap >= unlike / 4 * 3
+}
+
+data Searched { census: Census, palettes: List<List<Color>>, bisections: List<Bisection> }
+
+fn search_palettes(
+  image: Picture,
+  fewest_colors: Int,
+  limits: Limits,
+  backgrounds: Backgrounds,
+  cores: Size,
+) -> Searched {
+  canvas = Canvas(image, backgrounds)
+  palettes = palette.palettes(canvas.census.swatches, palette_sizes, backgrounds)
+    .filter(colors => colors.size >= fewest_colors)
+
+  bisections = bisect(canvas, palettes, limits, cores)
+  Searched { census: take canvas.census, palettes, bisections }
 }
 
 fn sort_out(
@@ -119,7 +151,7 @@ fn exact_trial(image: Picture, limit: Int?) -> Trial {
 // Takes all of the palettes' bisections forward together.
 fn bisect(canvas: Canvas, palettes: [List<Color>], limits: Limits, cores: Size) -> List<Bisection> {
   // A draft that's searched in bands keeps several cores busy by itself.
-  at_once = max(cores / rows.band_count(canvas.image), 1)
+  at_once = cores
   var bisections = List.filled(palettes.size, Bisection())
   loop {
     recipes = next_recipes(bisections, at_once, limits)
