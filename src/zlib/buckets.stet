@@ -23,9 +23,10 @@ pub type Buckets { cursors: [u32; 1 << hash_bits], entries: List<u32> }
 const tag_step: u32 = 2 * max_size
 
 // Makes room for every position, and files none.
-pub inline fn Buckets.prepare(edit self, bytes: [u8]) {
-  require bytes.size <= max_size
+pub inline fn Buckets.prepare(edit self, padded: [u8], size: Size) {
+  require size <= max_size
 
+  bytes = padded[..size]
   var at = 0
   while at + min_match <= bytes.size {
     if not starts_run(bytes, at) {
@@ -34,7 +35,7 @@ pub inline fn Buckets.prepare(edit self, bytes: [u8]) {
       continue
     }
 
-    end = match_end(bytes, at + min_match, bytes.size, 1)
+    end = match_end(padded, at + min_match, bytes.size, 1)
     key = run_key(bytes, end)
     for left in min_match..=min(end - at, max_match) { @cursors[run_hash(key, left)] +%= 1 }
     at = end - (min_match - 1)
@@ -95,19 +96,17 @@ pub inline fn run_hash(key: u64, left: Int) -> u16 { hash_of((u64.wrap(left) <<%
 inline fn hash_of(key: u64) -> u16 { u16((key *% hash_factor) >> (64 - hash_bits)) }
 
 // Returns the first position from `from` whose byte isn't the one `distance` back, or else `to`.
-pub inline fn match_end(bytes: [u8], from: Int, to: Int, distance: Int) -> Int {
+// `padded` has 32 bytes after that.
+pub inline fn match_end(padded: [u8], from: Int, to: Int, distance: Int) -> Int {
   var at = from
-  while at < to and at + 32 <= bytes.size {
-    (here, there) = (bytes[at..at + 32], bytes[at - distance..at - distance + 32])
+  loop {
+    (here, there) = (padded[at..at + 32], padded[at - distance..at - distance + 32])
     var different = u32(0)
     for k in 0..32 {
       different |= if here[k] != there[k] { u32(1) << k } else { 0 }
     }
 
-    if different != 0 { return min(at + different.trailing_zeros(), to) }
-    at += 32
+    at += different.trailing_zeros()
+    if different != 0 or at >= to { return min(at, to) }
   }
-
-  while at < to and bytes[at] == bytes[at - distance] { at += 1 }
-  min(at, to)
 }

@@ -32,7 +32,8 @@ data Probe { distance: Distance, end: Int = 0 }
 data Twin { distance: Int, length: Int, end: Int, reach_needed: Int }
 
 type Finder {
-  bytes: [u8],
+  padded: [u8],  // The bytes, and then enough zeros that a vector can be read at any of them.
+  size: Size,
   start: Size,
   found: Matches = Matches { stretches: [], repeats: [] },
   probes: List<Probe>,
@@ -51,18 +52,20 @@ pub simd fn find(bytes: [u8], start: Size, stride: Size) -> Matches {
   require start <= bytes.size <= buckets.max_size
 
   distances = [1, stride, stride - 1, stride + 1].filter_map(distance => Distance.of(distance))
+  padded = concat([bytes, [0; 32]])
   var finder = Finder {
-    bytes,
+    padded,
+    size: bytes.size,
     start,
     probes: distances.map(distance => Probe { distance }),
     run_lengths: List.filled(bytes.size + 1, u16(0)),
   }
 
   var table = Buckets(), at = 0
-  table.prepare(bytes)
+  table.prepare(padded, bytes.size)
   while at + min_match <= bytes.size {
     if starts_run(bytes, at) {
-      end = match_end(bytes, at + min_match, bytes.size, 1)
+      end = match_end(padded, at + min_match, bytes.size, 1)
       finder.add_run(edit table, at, end)
       at = end - (min_match - 1)
     } else {
@@ -91,9 +94,9 @@ inline fn Finder.add_repeat(edit self, distance: Int, end: Int) {
 
 // `latest` is from the position's bucket, and is empty if it has none.
 inline fn Finder.add_position(edit self, at: Int, latest: [u32]) {
-  bytes = @bytes
+  bytes = @padded
   @open_stretch(at)
-  limit = min(bytes.size, at + max_match)
+  limit = min(@size, at + max_match)
   var best_end = at + min_match - 1
   for number in 0..@probes.size {
     distance = Int(@probes[number].distance)
@@ -108,24 +111,35 @@ inline fn Finder.add_position(edit self, at: Int, latest: [u32]) {
 
   if latest.size != depth + 1 { return }
 
-  // A longer match has to have the two bytes up to `best_end`.
-  var wanted = bytes.load_le16(best_end - 1)
+  var test = Test(bytes, at, best_end)
   for steps in 1..=depth {
     distance = distance_back(latest, steps)
     if distance > max_distance { return }
-    if bytes.load_le16(best_end - 1 - distance) != wanted { continue }
+    if not test.passes(bytes, distance) { continue }
     end = match_end(bytes, at, limit, distance)
     if end <= best_end { continue }
     best_end = end
     @add_repeat(distance, end)
     if end == limit { return }
-    wanted = bytes.load_le16(best_end - 1)
+    test = Test(bytes, at, best_end)
   }
+}
+
+// Up to eight of the last bytes that a match needs if it's to be longer than the best so far.
+data Test { from: Int, wanted: u64, mask: u64 }
+
+inline fn Test.new(bytes: [u8], at: Int, best_end: Int) -> Test {
+  from = max(at, best_end - 7)
+  Test { from, wanted: bytes.load_le64(from), mask: u64.max_value() >> (8 * (from + 7 - best_end)) }
+}
+
+inline fn Test.passes(self, bytes: [u8], distance: Int) -> Bool {
+  (bytes.load_le64(@from - distance) ^ @wanted) & @mask == 0
 }
 
 // Files and searches all of a run but its last two positions.
 inline fn Finder.add_run(edit self, edit table: Buckets, first: Int, end: Int) {
-  key = run_key(@bytes, end)
+  key = run_key(@padded[..@size], end)
   filed = min(end - first, max_match)
   for left in reverse min_match..=filed {
     @slots[left] = u32.wrap(table.file(run_hash(key, left), end - left))
@@ -151,7 +165,7 @@ inline fn Finder.add_run(edit self, edit table: Buckets, first: Int, end: Int) {
 // Lists the twins that beat all those before them, at some position in the run.
 inline fn Finder.find_twins(edit self, table: Buckets, end: Int, most_left: Int) {
   @twins.clear()
-  if end == @bytes.size { return }
+  if end == @size { return }
   @best_ends[..most_left + 1].fill(u32(end))
   for number in 1..@probes.size {
     distance = Int(@probes[number].distance)
@@ -174,6 +188,9 @@ inline fn Finder.find_twins(edit self, table: Buckets, end: Int, most_left: Int)
     }
 
     searched = reach
+
+    // Once the whole window is searched, the reaches only matter to a twin that a bucket found.
+    if reach == max_distance and not (@twins.last()?.reach_needed is some(1..)) { return }
   }
 }
 
@@ -184,10 +201,10 @@ inline fn Finder.try_twin(
   distance: Int,
   reach_needed: Int,
 ) {
-  bytes = @bytes
+  bytes = @padded
   length = min(Int(@run_lengths[run_end - distance]), most_left)
   best_end = Int(@best_ends[length])
-  limit = min(bytes.size, run_end - min_match + max_match)
+  limit = min(@size, run_end - min_match + max_match)
   if best_end >= limit or bytes[best_end] != bytes[best_end - distance] { return }
   if length < min_match { return }
   end = match_end(bytes, run_end - 1, limit, distance)

@@ -1,5 +1,6 @@
 // Chooses the cheapest sequence of literals and matches that it can find for a block.
 
+import cpu/simd
 import cpu/simd512
 import ./blocks { Counts, Length, Match, Token, max_match, min_match }
 import ./matches { Matches, Repeat }
@@ -161,34 +162,42 @@ const unknown: u32 = 1 << 30
 // A shortest path, worked out from the end of the block. `padded` has `lanes` spare items first.
 simd fn find_costs_to_end(block: [u8], found: Matches, costs: Costs, edit padded: [u32]) {
   simd512.enable()
+  simd.enable_gathers()
   padded.fill(unknown)
   padded[lanes + block.size] = 0
   var end = block.size, next = u32(0)
   for number in reverse 0..found.stretches.size - 1 {
     start = Int(found.stretches[number].start)
     repeats = found.repeats_of(number)
-    while end - start > 2 and not repeats.is_empty() {
-      first = max(end - lanes, start)
-      leaving = costs_of_leaving(first, end, repeats, costs, padded)
 
-      // Matches that end among these same positions are seldom cheap enough to need a look.
+    // A stretch of more than two positions is the inside of a run.
+    while end - start > 2 {
+      first = max(end - lanes, start)
+      literal = costs.literals[block[first]]
+      best = with_literals(costs_of_leaving(first, end, repeats, costs, padded), literal, next)
+      var lowest = unknown, highest = u32(0)
+      edit to_end = padded[end..end + lanes]
+      for k in 0..lanes {
+        counts = i32(k) >= i32.wrap(first + lanes - end)
+        to_end[k] = if counts { best[k] } else { unknown }
+        lowest = min(lowest, if counts { best[k] } else { unknown })
+        highest = max(highest, if counts { best[k] } else { 0 })
+      }
+
+      // A match that ends among these same positions seldom saves as much as it costs.
       var cheapest_distance = unknown
       for repeat in repeats {
         cheapest_distance = min(cheapest_distance, costs.distances[repeat.distance_span])
       }
 
-      cheapest_step = cheapest_distance +% costs.cheapest_length
-      edit to_end = padded[lanes..]
-      var lowest = unknown, behind = [unknown; 2]
-      for at in reverse first..end {
-        next = min(next +% costs.literals[block[at]], leaving[at - (end - lanes)])
-        if next > lowest +% cheapest_step { next = with_matches(next, at, repeats, costs, to_end) }
-
-        to_end[at] = next
-        (lowest, behind) = (min(lowest, behind[1]), [next, behind[0]])
+      if highest > lowest +% cheapest_distance +% costs.cheapest_length {
+        for at in reverse first..end {
+          next = with_matches(next +% literal, at, repeats, costs, padded[lanes..])
+          padded[lanes + at] = next
+        }
       }
 
-      end = first
+      (next, end) = (padded[lanes + first], first)
     }
 
     for at in reverse start..end {
@@ -200,10 +209,65 @@ simd fn find_costs_to_end(block: [u8], found: Matches, costs: Costs, edit padded
   }
 }
 
+// Lets each of sixteen positions reach a later one, or the one after them all, by literals.
+inline fn with_literals(leaving: [u32; lanes], literal: u32, next: u32) -> [u32; lanes] {
+  var best = copy leaving
+  for level in 0..4 {
+    var later = [u32(0); lanes]
+    for k in 0..lanes { later[k] = best[min(k + (1 << level), lanes - 1)] }
+    for k in 0..lanes { best[k] = min(best[k], later[k] +% (literal <<% level)) }
+  }
+
+  for k in 0..lanes { best[k] = min(best[k], next +% literal *% u32(lanes - k)) }
+  best
+}
+
+// Returns the least of `cost` and what `for_each_match` would pass on.
 inline fn with_matches(cost: u32, at: Int, repeats: [Repeat], costs: Costs, to_end: [u32]) -> u32 {
   var best = cost
-  for_each_match(at, repeats, costs, to_end, (_, _, total) => { best = min(best, total) })
+  longest = repeats.last() else return best
+  if longest.end - at < 12 or longest.end - at >= max_match {
+    for_each_match(at, repeats, costs, to_end, (_, _, total) => { best = min(best, total) })
+    return best
+  }
+
+  // There are many spans to try, so each takes a lane, with the first repeat that reaches its end.
+  ahead = to_end[at..at + max_match + 1]
+  var steps = [[unknown; lanes]; 2]
+  for repeat in reverse repeats {
+    length = repeat.end - at
+    distance_cost = costs.distances[repeat.distance_span]
+    best = min(best, distance_cost +% costs.lengths[spans[length]] +% ahead[length])
+    for half in 0..2 {
+      for k in 0..lanes {
+        is_reached = lane_ends[half][k] <= i32.wrap(length)
+        steps[half][k] = if is_reached { distance_cost } else { steps[half][k] }
+      }
+    }
+  }
+
+  var totals = [[unknown; lanes]; 2]
+  for half in 0..2 {
+    var ends = [u32(0); lanes]
+    for k in 0..lanes { ends[k] = u32(lane_ends[half][k]) }
+    for k in 0..lanes { totals[half][k] = ahead[Int(ends[k])] }
+    for k in 0..lanes {
+      totals[half][k] +%= steps[half][k] +% costs.lengths[half * lanes + k]
+    }
+  }
+
+  for k in 0..lanes { best = min(best, min(totals[0][k], totals[1][k])) }
   best
+}
+
+type LaneEnd = i32 where 0 <= it <= max_match
+
+const lane_ends: [[LaneEnd; lanes]; 2] = make_lane_ends()
+
+fn make_lane_ends() -> [[LaneEnd; lanes]; 2] {
+  var ends = [[LaneEnd(max_match); lanes]; 2]
+  for span, end in span_ends { ends[span / lanes][span % lanes] = LaneEnd(end) }
+  ends
 }
 
 // Does what `with_matches` does for the sixteen positions before `end`, of which those from `first`
