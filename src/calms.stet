@@ -3,12 +3,12 @@
 // A bit for each pixel that's the same as the one before, with the same entry above it.
 pub type Calms { still: List<u16> }
 
-// A search looks at the pixels from x − 2 to x + 3.
-const seen_before = 2
+// A search looks at the pixels from x − 3 to x + 3.
+const seen_before = 3
 const seen_after = 3
 
 // The paths take a few pixels to settle, so a shorter calm would save nothing.
-const shortest = 7
+const shortest = 6
 
 pub fn Calms.new(width: Size) -> Calms { Calms { still: List.filled(width / 16 + 5, u16(0)) } }
 
@@ -66,5 +66,5 @@ test "a calm leaves out the pixels that can see an edge" {
   above = List.filled(100, u8(0)) + List.filled(20, u8(1))
   var calms = Calms(120)
   calms.find(row, above)
-  expect [0, 77, 97, 110].map(x => calms.next(x)) == [(12, 77), (83, 97), (103, 110), none]
+  expect [0, 77, 97, 110].map(x => calms.next(x)) == [(13, 77), (84, 97), (104, 110), none]
 }

@@ -41,8 +41,8 @@ pub fn Census.new(image: Picture, backgrounds: Backgrounds) -> Census {
     start = end
   }
 
-  // A cell takes about as long to prepare as three pixels do to search.
-  cells = Cells(swatches.map(swatch => swatch.look), max(image.pixels.size / 64, 256))
+  // A cell takes about as long to prepare as two pixels do to search.
+  cells = Cells(swatches.map(swatch => swatch.look), max(image.pixels.size / 16, 256))
   for number, edit swatch in swatches { swatch.cell = cells.numbers[number] }
   Census { swatches, numbers, cells: cells.blocks }
 }

@@ -12,7 +12,8 @@ import ./picture { Opacity }
 import ./strips { Batch, Plan, Strips, no_entry }
 import ./vectors { Lanes, equal_lanes, impossible, lanes, least_of, lesser, lesser_lanes }
 
-// What happened at pixel `x`, and at each one after it until the next stop.
+// What happened at pixel `x`, and at each one after it until the next stop. A last stop comes after
+// the end of the row.
 pub data Stop {
   x: Size = 0,
   first_mark: Size = 0,  // It has a mark for each group that was awake.
@@ -23,8 +24,10 @@ pub data Stop {
 
 pub const no_copy = 3
 
-// The lanes whose run started anew, and those whose run or literal was the cheapest path.
-pub data Mark { new_runs: u16 = 0, best_runs: u16 = 0, best_literals: u16 = 0, group: u16 = 0 }
+// The lanes whose run started anew, and those whose run or literal had been the cheapest path at
+// the stop before. That's only known once every group has moved, so it's noted a stop late, and a
+// group stays awake for a pixel longer.
+pub data Mark { new_runs: u16 = 0, best_runs: u16 = 0, best_literals: u16 = 0 }
 
 pub type Trail {
   pub readonly stops: List<Stop>,
@@ -35,7 +38,7 @@ pub type Trail {
 
 pub fn Trail.new(width: Size) -> Trail {
   Trail {
-    stops: List.filled(width, Stop {}),
+    stops: List.filled(width + 1, Stop {}),
     marks: [],
     strips: Strips(width),
     calms: Calms(width),
@@ -46,6 +49,8 @@ pub fn Trail.new(width: Size) -> Trail {
 // `stretches` has the paths whose last one, two and three pixels have the entry's color, and `run`
 // the one that ends with a whole run of it.
 data Runs { stretches: [Lanes; 3] = [[impossible; lanes]; 3], run: Lanes = [impossible; lanes] }
+
+const no_runs = Runs {}
 
 // The same for the copies, which take the first three lanes.
 data Copies { stretches: [Lanes; 2] = [[impossible; lanes]; 2], cost: Lanes = [impossible; lanes] }
@@ -64,17 +69,32 @@ data Walk {
   copy_prices: Lanes,
 }
 
-pub type Groups = [Group; max_groups]
-type AllRuns = [Runs; max_groups]
+// A group, with its paths.
+data Racer { group: Group = Group {}, runs: Runs = Runs {} }
+
+// There's a place for each bit of a GroupSet. This belongs on the stack, where no vector in it
+// straddles two cache lines.
+pub type Field { racers: [Racer; 32], earlier: [Runs; max_groups] }
+
+pub inline fn Field.new(plan: Plan) -> Field {
+  var field = Field { racers: [Racer {}; 32], earlier: [Runs {}; max_groups] }
+  for number, group in plan.groups { field.racers[number].group = group }
+  field
+}
 
 // Returns the number of stops. `row` has positions in the plan's swatches, and `above` is empty if
-// there's nothing to copy. `groups` is a copy of the plan's.
-pub inline fn Trail.search(edit self, plan: Plan, groups: Groups, row: [u32], above: [u8]) -> Size {
+// there's nothing to copy.
+pub inline fn Trail.search(
+  edit self,
+  plan: Plan,
+  edit field: Field,
+  row: [u32],
+  above: [u8],
+) -> Size {
   @calms.find(row, above)
   var copy_prices = [impossible; lanes]
   for which, price in plan.copy_prices { copy_prices[which] = price }
   var walk = Walk { run_price: plan.run_price, copy_prices }, x = 0
-  var runs = [Runs {}; max_groups], earlier_runs = [Runs {}; max_groups]
   while x < row.size {
     (calm_start, calm_end) = @calms.next(x) else (row.size, row.size)
     @strips.fill(plan, row, above, x, calm_start)
@@ -82,17 +102,17 @@ pub inline fn Trail.search(edit self, plan: Plan, groups: Groups, row: [u32], ab
       batch = @strips.batch_at(start)
       @make_room(walk.marks_used + lanes * plan.groups.size)
       for k in 0..min(lanes, calm_start - start) {
-        walk.step(groups, batch, k, start + k, edit runs, edit self)
+        walk.step(batch, k, start + k, edit field, edit @stops, edit @marks)
       }
     }
 
-    if calm_start == calm_end { break }
+    // The end of the row takes one more step, which only notes the last pixel's cheapest paths.
     batch = @strips.batch_at(calm_start - 1)
-    for at in calm_start..calm_end {
+    for at in calm_start..max(calm_end, calm_start + 1) {
       before = copy walk
       @make_room(walk.marks_used + plan.groups.size)
-      walk.step(groups, batch, 0, at, edit runs, edit self)
-      is_same = catch_up(edit earlier_runs, runs, walk.awake) & walk.is_same(before)
+      walk.step(batch, 0, at, edit field, edit @stops, edit @marks)
+      is_same = field.catch_up(walk.awake) & walk.is_same(before)
       if is_same and at > calm_start { break }
     }
 
@@ -108,16 +128,18 @@ inline fn Trail.make_room(edit self, marks: Size) {
 
 // Brings `earlier` up to date, and returns whether it already was. In a calm, the paths of one
 // pixel can't change.
-inline fn catch_up(edit earlier: AllRuns, runs: AllRuns, awake: GroupSet) -> Bool {
+inline fn Field.catch_up(edit self, awake: GroupSet) -> Bool {
   var rest = awake, same = u16.max_value()
   while rest != 0 {
     number = rest.trailing_zeros()
     rest &= rest -% 1
-    same &= equal_lanes(runs[number].run, earlier[number].run)
-    earlier[number].run = runs[number].run
+    runs = @racers[number].runs
+    edit earlier = @earlier[number]
+    same &= equal_lanes(runs.run, earlier.run)
+    earlier.run = runs.run
     for age in 1..3 {
-      same &= equal_lanes(runs[number].stretches[age], earlier[number].stretches[age])
-      earlier[number].stretches[age] = runs[number].stretches[age]
+      same &= equal_lanes(runs.stretches[age], earlier.stretches[age])
+      earlier.stretches[age] = runs.stretches[age]
     }
   }
 
@@ -135,96 +157,84 @@ inline fn Walk.is_same(self, other: Walk) -> Bool {
 // Moves every path on to pixel `x`, which is in lane `k` of the batch.
 inline fn Walk.step(
   edit self,
-  groups: Groups,
   batch: Batch,
   k: Int,
   x: Size,
-  edit runs: AllRuns,
-  edit trail: Trail,
+  edit field: Field,
+  edit stops: [Stop],
+  edit marks: [Mark],
 ) {
-  awake = batch.awake[k]
-  var woken = awake & ~@awake
-  @awake = awake
+  var woken = batch.awake[k] & ~@awake
+  @awake = batch.awake[k]
   while woken != 0 {
-    edit paths = runs[woken.trailing_zeros()]
-    for lane in 0..lanes { paths.run[lane] = impossible }
-    for age in 0..3 {
-      for lane in 0..lanes { paths.stretches[age][lane] = impossible }
-    }
-
+    field.racers[woken.trailing_zeros()].runs = no_runs
     woken &= woken -% 1
   }
 
-  new_copies = @copies.extend(batch, k, @settled, @copy_prices)
-  var lowest = copy @copies.cost
-  edit marks = trail.marks[..]
-  if batch.alphas[k] == 255 {
-    @extend_runs(groups, batch, k, :solid, edit runs, edit marks, edit lowest)
-  } else if batch.alphas[k] == 0 {
-    @extend_runs(groups, batch, k, :clear, edit runs, edit marks, edit lowest)
-  } else {
-    @extend_runs(groups, batch, k, :translucent, edit runs, edit marks, edit lowest)
+  edit stop = stops[@stops_used]
+  @stops_used += 1
+  (stop.x, stop.first_mark, stop.awake) = (x, @marks_used, @awake)
+  stop.new_copies = @copies.extend(batch, k, @settled, @copy_prices)
+  by_entries = match batch.alphas[k] {
+    255 => @extend_runs(batch, k, :solid, edit field, edit marks)
+    0 => @extend_runs(batch, k, :clear, edit field, edit marks)
+    else => @extend_runs(batch, k, :translucent, edit field, edit marks)
   }
 
+  var lowest = [F32(0); lanes]
+  for lane in 0..lanes { lowest[lane] = lesser(by_entries[lane], @copies.cost[lane]) }
   @settled = least_of(lowest)
-  first_mark = @marks_used
-  var rest = awake, any_best = u32(0)
-  while rest != 0 {
-    number = rest.trailing_zeros()
-    rest &= rest -% 1
-    edit mark = marks[@marks_used]
-    mark.best_runs = equal_lanes(runs[number].run, @settled)
-    mark.best_literals = equal_lanes(runs[number].stretches[0], @settled)
-    mark.group = u16(number)
-    any_best |= u32(mark.best_runs | mark.best_literals)
-    @marks_used += 1
-  }
 
   // Who wins can't be predicted, so this has no branch. The mask is all ones if no entry won.
-  no_best = (any_best -% 1) >> 16
-  best_copy = ((u32(equal_lanes(@copies.cost, @settled)) & no_best) | 8).trailing_zeros()
+  no_entry_won = (u32(equal_lanes(by_entries, @settled)) -% 1) >> 16
+  best_copy = ((u32(equal_lanes(@copies.cost, @settled)) & no_entry_won) | 8).trailing_zeros()
   @copied = batch.copied[best_copy][k]
-  trail.stops[@stops_used] = Stop { x, first_mark, awake, new_copies, best_copy: u8(best_copy) }
-  @stops_used += 1
+  stop.best_copy = u8(best_copy)
 }
 
+// Returns the cheapest path that ends with a literal or a run, in each lane.
 inline fn Walk.extend_runs(
-  self,
-  groups: Groups,
+  edit self,
   batch: Batch,
   k: Int,
   opacity: Opacity,
-  edit runs: AllRuns,
+  edit field: Field,
   edit marks: [Mark],
-  edit lowest: Lanes,
-) {
-  var rest = @awake, next_mark = @marks_used
+) -> Lanes {
+  var rest = @awake, lowest = [impossible; lanes]
   while rest != 0 {
-    number = rest.trailing_zeros()
+    edit racer = field.racers[rest.trailing_zeros()]
     rest &= rest -% 1
-    group = groups[number]
-    edit paths = runs[number]
+    group = racer.group
+    edit runs = racer.runs
     var error = [F32(0); lanes], opened = [F32(0); lanes]
     for lane in 0..lanes { error[lane] = group.error(lane, batch.pulls, k, opacity) }
-    for lane in 0..lanes { opened[lane] = paths.stretches[2][lane] + @run_price }
-    marks[next_mark].new_runs = lesser_lanes(opened, paths.run)
-    next_mark += 1
+    for lane in 0..lanes { opened[lane] = runs.stretches[2][lane] + @run_price }
+    marks[@marks_used] = Mark {
+      new_runs: lesser_lanes(opened, runs.run),
+      best_runs: equal_lanes(runs.run, @settled),
+      best_literals: equal_lanes(runs.stretches[0], @settled),
+    }
+
+    @marks_used += 1
     for lane in 0..lanes {
       added = error[lane] - @settled[lane]
 
       // A run can follow a copy with no literal of its own. After its own entry's literal or run,
       // that would never be cheaper than the paths that are here already.
-      one = paths.stretches[0][lane]
+      one = runs.stretches[0][lane]
       first = if group.indexes[lane] == @copied { @settled[lane] } else { one }
       literal = group.literal_price[lane] + error[lane]
-      run = added + lesser(opened[lane], paths.run[lane])
-      paths.stretches[2][lane] = paths.stretches[1][lane] + added
-      paths.stretches[1][lane] = first + added
-      paths.stretches[0][lane] = literal
-      paths.run[lane] = run
-      lowest[lane] = lesser(run, lesser(literal, lowest[lane]))
+      run = added + lesser(opened[lane], runs.run[lane])
+      runs.stretches[2][lane] = runs.stretches[1][lane] + added
+      runs.stretches[1][lane] = first + added
+      runs.stretches[0][lane] = literal
+      runs.run[lane] = run
+      lowest[lane] = lesser(lowest[lane], lesser(run, literal))
     }
   }
+
+  lowest
 }
 
 // Returns the copies that started anew.

@@ -8,9 +8,9 @@ import hint
 import parallel
 import cpu/simd512
 import ./canvas { Canvas }
-import ./groups { Group, max_groups }
+import ./groups
 import ./looks { Look }
-import ./paths { Stop, Trail, no_copy }
+import ./paths { Field, Trail, no_copy }
 import ./picture { Color, Picture }
 import ./strips { Plan, copy_shifts }
 
@@ -89,11 +89,9 @@ simd fn choose_band(
 ) {
   simd512.enable()
 
-  // A list's items can straddle cache lines, but a local array's don't.
-  var aligned = [Group {}; max_groups], trail = Trail(width), above = List<u8>()
-  aligned[..plan.groups.size].copy_from(plan.groups)
+  var field = Field(plan), trail = Trail(width), above = List<u8>()
   for start in 0..numbers.size by width {
-    stops = trail.search(plan, aligned, numbers[start..start + width], above)
+    stops = trail.search(plan, edit field, numbers[start..start + width], above)
     follow_back(plan, trail, stops, above, edit indexes[start..start + width], edit usage)
     above.clear()
     above.extend(indexes[start..start + width])
@@ -118,7 +116,7 @@ simd fn follow_back(
   var end = row.size, at = stops.size - 1
   while end > 0 {
     while stops[at].x >= end { at -= 1 }
-    Ending { kind, index, group, place } = ending_at(plan, trail, stops[at], above, end - 1)
+    Ending { kind, index, group, place } = ending_at(plan, trail, at, above, end - 1)
     var start = end - 1
     match kind {
       :copy_above => {
@@ -151,7 +149,7 @@ simd fn follow_back(
 
         // If the cheapest path through the first pixel gives it this color, it needs no literal.
         while stops[at].x > start { at -= 1 }
-        if ending_at(plan, trail, stops[at], above, start).index == index {
+        if ending_at(plan, trail, at, above, start).index == index {
           start += 1
         } else {
           usage.literals[index] += 1
@@ -163,23 +161,28 @@ simd fn follow_back(
   }
 }
 
-inline fn ending_at(plan: Plan, trail: Trail, stop: Stop, above: [u8], x: Int) -> Ending {
+inline fn ending_at(plan: Plan, trail: Trail, at: Int, above: [u8], x: Int) -> Ending {
+  stop = trail.stops[at]
   if stop.best_copy != no_copy {
     place = Int(stop.best_copy)
     return Ending { kind: :copy_above, index: above[x + copy_shifts[place]], group: 0, place }
   }
 
   var best = Ending { kind: :literal, index: 0, group: 0, place: 0 }, best_rank = 256
-  for mark in trail.marks[stop.first_mark..stop.first_mark + stop.awake.count_ones()] {
+  next = trail.stops[at + 1]
+  var awake = next.awake
+  for mark in trail.marks[next.first_mark..next.first_mark + awake.count_ones()] {
+    group = awake.trailing_zeros()
+    awake &= awake -% 1
     var rest = mark.best_runs | mark.best_literals
     while rest != 0 {
       place = rest.trailing_zeros()
       rest &= rest -% 1
-      index = u8(plan.groups[mark.group].indexes[place])
+      index = u8(plan.groups[group].indexes[place])
       if tie_rank(index) >= best_rank { continue }
       best_rank = tie_rank(index)
       is_run = mark.best_runs & (u16(1) << place) != 0
-      best = Ending { kind: if is_run { :run } else { :literal }, index, group: mark.group, place }
+      best = Ending { kind: if is_run { :run } else { :literal }, index, group, place }
     }
   }
 

@@ -27,7 +27,7 @@ pub type Strips {
   above_dark: List<u32>,
 }
 
-const margin = 2
+const margin = 3
 
 pub fn Strips.new(width: Size) -> Strips {
   blank = List.filled(margin + width + lanes + 3, u32(0))
@@ -36,7 +36,7 @@ pub fn Strips.new(width: Size) -> Strips {
 
 // Gets ready for the pixels from `from` to `to`, which also needs their neighbors.
 pub inline fn Strips.fill(edit self, plan: Plan, row: [u32], above: [u8], from: Size, to: Size) {
-  (start, end) = (max(from - 2, 0), min(to + 3, row.size))
+  (start, end) = (max(from - 3, 0), min(to + 3, row.size))
   edit light = @light[margin + start..margin + end]
   edit dark = @dark[margin + start..margin + end]
   edit near = @near[margin + start..margin + end]
@@ -76,8 +76,8 @@ pub inline fn Strips.batch_at(self, start: Size) -> Batch {
   }
 
   for k in 0..lanes { batch.alphas[k] = light[k] >> 24 }
-  for shift in 0..6 {
-    near = lanes_at(@near, at - 2 + shift)
+  for shift in 0..7 {
+    near = lanes_at(@near, at - 3 + shift)
     for k in 0..lanes { batch.awake[k] |= near[k] }
   }
 
