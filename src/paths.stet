@@ -62,6 +62,7 @@ data Walk {
   copies: Copies = Copies {},
   settled: Lanes = [0.0; lanes],
   copied: i32 = no_entry,
+  best_lane: [u32; lanes] = [0; lanes],
   awake: GroupSet = 0,
   stops_used: Size = 0,
   marks_used: Size = 0,
@@ -183,7 +184,17 @@ inline fn Walk.step(
 
   var lowest = [F32(0); lanes]
   for lane in 0..lanes { lowest[lane] = lesser(by_entries[lane], @copies.cost[lane]) }
-  @settled = least_of(lowest)
+
+  // The cheapest path is usually in the same lane as before, which is quicker to check than to
+  // find.
+  var guess = [F32(0); lanes]
+  for lane in 0..lanes { guess[lane] = lowest[Int(@best_lane[lane] & 15)] }
+  if lesser_lanes(lowest, guess) != 0 {
+    guess = least_of(lowest)
+    @best_lane = [u32(equal_lanes(lowest, guess).trailing_zeros()); lanes]
+  }
+
+  @settled = guess
 
   // Who wins can't be predicted, so this has no branch. The mask is all ones if no entry won.
   no_entry_won = (u32(equal_lanes(by_entries, @settled)) -% 1) >> 16
