@@ -1,6 +1,7 @@
 // Chooses palettes of colors with transparency.
 
-import ./canvas
+import cpu/simd512
+import ./canvas { Swatch }
 import ./looks { Backgrounds }
 import ./picture { Color, clear, rgba }
 
@@ -9,17 +10,13 @@ import ./picture { Color, clear, rgba }
 //
 // It starts with one cluster of the solid colors and one of the translucent ones, and keeps
 // splitting whichever cluster has the most error on the two backgrounds.
-pub fn palettes(
-  colors: [canvas.Swatch],
-  sizes: [Size],
-  backgrounds: Backgrounds,
-) -> List<List<Color>> {
+pub fn palettes(colors: [Swatch], sizes: [Size], backgrounds: Backgrounds) -> List<List<Color>> {
   require sizes.is_sorted()
 
-  var swatches = swatches_of(colors, backgrounds)
-  solid_start = swatches.partition_point(swatch => swatch.color.alpha < 255)
+  var swatches = Swatches(colors, backgrounds)
+  solid_start = swatches.colors.partition_point(color => color >> 24 < 255)
   var clusters = List<Cluster>()
-  for (start, end) in [(0, solid_start), (solid_start, swatches.size)] {
+  for (start, end) in [(0, solid_start), (solid_start, swatches.colors.size)] {
     if start < end { clusters.push(Cluster(swatches, start, end)) }
   }
 
@@ -86,118 +83,156 @@ fn Tally.best_channel(self, channel: Int, alpha: u8, both_backgrounds: Int) -> u
 }
 
 // A color's channels on the light background and on the dark one, scaled by how much they count.
-type Point = [F64; 6]
+// The last two lanes only fill out a vector, and are 0.
+type Point = [F64; 8]
 
-// One of the picture's colors, and how many pixels have it.
-data Swatch { color: Color, pixels: Int, point: Point }
+const axes = 6
 
-// Returns the visible colors, in order of alpha.
-fn swatches_of(colors: [canvas.Swatch], backgrounds: Backgrounds) -> List<Swatch> {
-  var visible = colors.filter(swatch => swatch.color.alpha > 0)
-  visible.sort_by_int(swatch => {
-    Color { red, green, blue, alpha } = swatch.color
-    ((Int(alpha) * 256 + red) * 256 + green) * 256 + blue
+// Where each axis's channel is in a packed color, and how much the axis counts.
+const axis_shifts: [u32; 8] = [0, 8, 16, 0, 8, 16, 0, 0]
+const axis_scales: Point = [scale(0), scale(1), scale(2), scale(0), scale(1), scale(2), 0.0, 0.0]
+
+fn scale(channel: Int) -> F64 { F64(looks.channel_weights[channel]).sqrt() }
+
+// The picture's visible colors, packed, and how many pixels have each. A point takes less time to
+// work out again than to move about, so none is kept.
+data Swatches { colors: List<u32>, pixels: List<F64>, backs: Point }
+
+// They start in order of alpha.
+fn Swatches.new(all: [Swatch], backgrounds: Backgrounds) -> Swatches {
+  var visible = all.filter_map(swatch => {
+    if swatch.color.alpha == 0 { none } else { (swatch.color, swatch.pixels) }
   })
 
-  visible.map(swatch => {
-    Swatch {
-      color: swatch.color,
-      pixels: swatch.pixels,
-      point: point_of(swatch.color, backgrounds),
-    }
+  visible.sort_by_int(((color, _)) => {
+    ((Int(color.alpha) * 256 + color.red) * 256 + color.green) * 256 + color.blue
   })
+
+  Backgrounds { light, dark } = backgrounds
+  var backs = [0.0; 8]
+  for axis, level in [light.red, light.green, light.blue, dark.red, dark.green, dark.blue] {
+    backs[axis] = F64(level)
+  }
+
+  Swatches {
+    colors: visible.map(((color, _)) => color.packed()),
+    pixels: visible.map(((_, pixels)) => F64(pixels)),
+    backs,
+  }
 }
 
 // This doesn't round, so that colors which are nearly the same can still be told apart.
-fn point_of(color: Color, backgrounds: Backgrounds) -> Point {
-  var point = [0.0; 6]
-  opacity = F64(color.alpha) / 255.0
-  front = [color.red, color.green, color.blue]
-  for side, background in [backgrounds.light, backgrounds.dark] {
-    for channel, back in [background.red, background.green, background.blue] {
-      shown = F64(front[channel]) * opacity + F64(back) * (1.0 - opacity)
-      point[3 * side + channel] = shown * F64(looks.channel_weights[channel]).sqrt()
-    }
-  }
+inline fn coordinate(color: u32, axis: Int, backs: Point) -> F64 {
+  opacity = over_255(F64(i32(color >> 24)))
+  front = F64(i32((color >> (axis_shifts[axis] & 31)) & 0xff))
+  (front * opacity + backs[axis] * (1.0 - opacity)) * axis_scales[axis]
+}
 
-  point
+// Corrects a product by its remainder, which is as exact as dividing and much quicker.
+inline fn over_255(alpha: F64) -> F64 {
+  rough = alpha * (1.0 / 255.0)
+  rough.mul_add(-255.0, alpha).mul_add(1.0 / 255.0, rough)
 }
 
 // The swatches from `start` to `end`. `spread` is their squared error along each axis.
-data Cluster { start: Int, end: Int, center: Point, spread: Point }
+data Cluster { start: Int, end: Int, center: Point, spread: Point, error: F64 }
 
-fn Cluster.new(swatches: [Swatch], start: Int, end: Int) -> Cluster {
-  center = center_of(swatches[start..end])
-  var spread = [0.0; 6]
-  for swatch in swatches[start..end] {
-    for axis in 0..6 {
-      spread[axis] += F64(swatch.pixels) * (swatch.point[axis] - center[axis]).powi(2)
+simd fn Cluster.new(swatches: Swatches, start: Int, end: Int) -> Cluster {
+  simd512.enable()
+  center = swatches.center_of(start, end)
+  (pixels, backs) = (swatches.pixels[start..end], copy swatches.backs)
+  var spread = [0.0; 8]
+  for i, color in swatches.colors[start..end] {
+    for axis in 0..8 {
+      gap = coordinate(color, axis, backs) - center[axis]
+      spread[axis] += pixels[i] * (gap * gap)
     }
   }
 
-  Cluster { start, end, center, spread }
+  Cluster { start, end, center, spread, error: spread[..axes].sum() }
 }
 
-fn Cluster.color(self, swatches: [Swatch], backgrounds: Backgrounds) -> Color {
+fn Cluster.color(self, swatches: Swatches, backgrounds: Backgrounds) -> Color {
   var tally = Tally()
-  for swatch in swatches[@start..@end] { tally.add(swatch.color, swatch.pixels) }
+  for i in @start..@end {
+    [red, green, blue, alpha] = swatches.colors[i].le_bytes()
+    tally.add(rgba(red, green, blue, alpha), swatches.pixels[i].to_int() else panic("it's a count"))
+  }
+
   tally.best_color(tally.mean_alpha(), backgrounds)
 }
 
-fn center_of(swatches: [Swatch]) -> Point {
-  var center = [0.0; 6], pixels = 0.0
-  for swatch in swatches {
-    pixels += F64(swatch.pixels)
-    for axis in 0..6 { center[axis] += F64(swatch.pixels) * swatch.point[axis] }
+inline fn Swatches.center_of(self, start: Int, end: Int) -> Point {
+  (pixels, backs) = (@pixels[start..end], copy @backs)
+  var center = [0.0; 8], total = 0.0
+  for i, color in @colors[start..end] {
+    total += pixels[i]
+    for axis in 0..8 { center[axis] += pixels[i] * coordinate(color, axis, backs) }
   }
 
-  for edit sum in center { sum /= pixels }
+  for axis in 0..8 { center[axis] /= total }
   center
 }
 
 // Returns false if every cluster is down to one color.
-fn split_worst(edit clusters: List<Cluster>, edit swatches: [Swatch]) -> Bool {
-  worst = clusters.find_max_by(cluster => (cluster.end - cluster.start > 1, cluster.spread.sum()))
+fn split_worst(edit clusters: List<Cluster>, edit swatches: Swatches) -> Bool {
+  worst = clusters.find_max_by(cluster => (cluster.end - cluster.start > 1, cluster.error))
     else return false
 
-  Cluster { start, end, center, spread } = clusters[worst]
+  Cluster { start, end, .. } = clusters[worst]
   if end - start == 1 { return false }
-  middle = start + split(edit swatches[start..end], center, spread)
+  middle = split(edit swatches, clusters[worst])
   clusters[worst] = Cluster(swatches, start, middle)
   clusters.push(Cluster(swatches, middle, end))
   true
 }
 
-// Sorts the swatches into two groups, and returns the size of the first. It cuts across the widest
+// Sorts the cluster into two groups, and returns where the second starts. It cuts across the widest
 // axis, and then lets each swatch move to the nearer group.
-fn split(edit swatches: [Swatch], center: Point, spread: Point) -> Int {
-  axis = spread.find_max_by(error => error) else never
-  var size = partition(edit swatches, point => point[axis] < center[axis])
+simd fn split(edit swatches: Swatches, cluster: Cluster) -> Int {
+  simd512.enable()
+  Cluster { start, end, center, spread, .. } = cluster
+  backs = copy swatches.backs
+  axis = spread[..axes].find_max_by(error => error) else never
+  var middle =
+    swatches.partition(start, end, color => coordinate(color, axis, backs) < center[axis])
   for _ in 0..3 {
-    if size == 0 or size == swatches.size { break }
-    first = center_of(swatches[..size])
-    second = center_of(swatches[size..])
-    size = partition(edit swatches, point => distance(point, first) < distance(point, second))
+    if middle == start or middle == end { break }
+    (first, second) = (swatches.center_of(start, middle), swatches.center_of(middle, end))
+    middle = swatches.partition(start, end, color => {
+      distance(color, first, backs) < distance(color, second, backs)
+    })
   }
 
   // Colors that look exactly alike can be split anywhere.
-  if size == 0 or size == swatches.size { swatches.size / 2 } else { size }
+  if middle == start or middle == end { start + (end - start) / 2 } else { middle }
 }
 
-inline fn partition(edit swatches: [Swatch], goes_first: fn(Point) -> Bool) -> Int {
-  var size = 0
-  for i in 0..swatches.size {
-    if goes_first(swatches[i].point) {
-      swatches.swap(i, size)
-      size += 1
-    }
+inline fn Swatches.partition(edit self, start: Int, end: Int, goes_first: fn(u32) -> Bool) -> Int {
+  edit colors = @colors[start..end]
+  edit pixels = @pixels[start..end]
+  var firsts = List.filled(colors.size, u32(0)), size = 0
+  for i, color in colors {
+    firsts[i] = if goes_first(color) { 1 } else { 0 }
   }
 
-  size
+  for i, is_first in firsts {
+    // One that stays is swapped with itself, so that there's no branch.
+    place = i + (size - i) * is_first
+    colors.swap(i, place)
+    pixels.swap(i, place)
+    size += is_first
+  }
+
+  start + size
 }
 
-fn distance(a: Point, b: Point) -> F64 {
+inline fn distance(color: u32, point: Point, backs: Point) -> F64 {
   var sum = 0.0
-  for axis in 0..6 { sum += (a[axis] - b[axis]) * (a[axis] - b[axis]) }
+  for axis in 0..axes {
+    gap = coordinate(color, axis, backs) - point[axis]
+    sum += gap * gap
+  }
+
   sum
 }

@@ -1,6 +1,7 @@
 import ./looks { usual_backgrounds }
 import ./picture { Picture }
-import ./samples { Paint, SmallSide, painted }
+import ./plain_palette
+import ./samples { Paint, SmallSide, painted, patchwork }
 
 fn palettes_of(pixels: [Color], sizes: [Size]) -> List<List<Color>> {
   image = Picture { width: pixels.size, height: 1, pixels }
@@ -42,3 +43,12 @@ test "there are no more palettes once the colors run out" {
   pixels = List.filled_by(5, i => gray(u8(i * 50)))
   expect palettes_of(pixels, [2, 4, 8, 16]).map(found => found.size) == [2, 4, 5]
 }
+
+test "any picture gets the plain way's palettes" (seed: u32, backgrounds: Backgrounds) {
+  image = patchwork(40, 6, seed)
+  expect palettes(canvas.Census(image, backgrounds).swatches, [4, 16, 64], backgrounds)
+    == plain_palette.palettes(image.pixels, [4, 16, 64], backgrounds)
+}
+
+expect List.filled_by(256, alpha => over_255(F64(alpha)))
+  == List.filled_by(256, alpha => F64(alpha) / 255.0)
