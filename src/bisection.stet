@@ -11,6 +11,8 @@ pub data Limits { cap: Int, max_error: Level } where max_error >= 0
 // The prices of a bit that are tried, by step. The first is 0, and the rest run from 1/8 to 2^18.
 const price_steps = 256
 
+pub const second_step = price_steps / 2
+
 pub fn bit_price(step: Int) -> F64 {
   if step == 0 { 0.0 } else { (F64(step) / 12.0 - 3.0).exp2() }
 }

@@ -1,5 +1,6 @@
 // Chooses palettes of colors with transparency.
 
+import parallel
 import cpu/simd512
 import ./canvas { Swatch }
 import ./looks { Backgrounds }
@@ -13,11 +14,11 @@ import ./picture { Color, clear, rgba }
 pub fn palettes(colors: [Swatch], sizes: [Size], backgrounds: Backgrounds) -> List<List<Color>> {
   require sizes.is_sorted()
 
-  var swatches = Swatches(colors, backgrounds)
-  solid_start = swatches.colors.partition_point(color => color >> 24 < 255)
+  visible = Swatches(colors, backgrounds)
+  solid_start = visible.colors.partition_point(color => color >> 24 < 255)
   var clusters = List<Cluster>()
-  for (start, end) in [(0, solid_start), (solid_start, swatches.colors.size)] {
-    if start < end { clusters.push(Cluster(swatches, start, end)) }
+  for (start, end) in [(0, solid_start), (solid_start, visible.colors.size)] {
+    if start < end { clusters.push(Cluster(visible.part(start, end))) }
   }
 
   has_clear = colors.any(swatch => swatch.color.alpha == 0)
@@ -25,10 +26,10 @@ pub fn palettes(colors: [Swatch], sizes: [Size], backgrounds: Backgrounds) -> Li
   var found = List<List<Color>>(), can_split = true
   for size in sizes {
     while can_split and reserved.size + clusters.size < size {
-      can_split = split_worst(edit clusters, edit swatches)
+      can_split = split_worst(edit clusters)
     }
 
-    palette = reserved + clusters.map(cluster => cluster.color(swatches, backgrounds))
+    palette = reserved + clusters.map(cluster => cluster.swatches.color(backgrounds))
     if found.last()?.size != palette.size { found.push(palette) }
   }
 
@@ -134,33 +135,46 @@ inline fn over_255(alpha: F64) -> F64 {
   rough.mul_add(-255.0, alpha).mul_add(1.0 / 255.0, rough)
 }
 
-// The swatches from `start` to `end`. `spread` is their squared error along each axis.
-data Cluster { start: Int, end: Int, center: Point, spread: Point, error: F64 }
-
-simd fn Cluster.new(swatches: Swatches, start: Int, end: Int) -> Cluster {
-  simd512.enable()
-  center = swatches.center_of(start, end)
-  (pixels, backs) = (swatches.pixels[start..end], copy swatches.backs)
-  var spread = [0.0; 8]
-  for i, color in swatches.colors[start..end] {
-    for axis in 0..8 {
-      gap = coordinate(color, axis, backs) - center[axis]
-      spread[axis] += pixels[i] * (gap * gap)
-    }
-  }
-
-  Cluster { start, end, center, spread, error: spread[..axes].sum() }
+fn Swatches.part(self, start: Int, end: Int) -> Swatches {
+  Swatches { colors: @colors[start..end], pixels: @pixels[start..end], backs: @backs }
 }
 
-fn Cluster.color(self, swatches: Swatches, backgrounds: Backgrounds) -> Color {
+fn Swatches.color(self, backgrounds: Backgrounds) -> Color {
   var tally = Tally()
-  for i in @start..@end {
-    [red, green, blue, alpha] = swatches.colors[i].le_bytes()
-    tally.add(rgba(red, green, blue, alpha), swatches.pixels[i].to_int() else panic("it's a count"))
+  for i, color in @colors {
+    [red, green, blue, alpha] = color.le_bytes()
+    tally.add(rgba(red, green, blue, alpha), @pixels[i].to_int() else panic("it's a count"))
   }
 
   tally.best_color(tally.mean_alpha(), backgrounds)
 }
+
+// `spread` is the swatches' squared error along each axis, and `error` is the sum of those.
+// `halves` is empty until the cluster's split has been worked out.
+data Cluster {
+  swatches: Swatches,
+  center: Point,
+  spread: Point,
+  error: F64,
+  halves: List<Cluster> = [],
+}
+
+simd fn Cluster.new(take swatches: Swatches) -> Cluster {
+  simd512.enable()
+  center = swatches.center_of(0, swatches.colors.size)
+  backs = copy swatches.backs
+  var spread = [0.0; 8]
+  for i, color in swatches.colors {
+    for axis in 0..8 {
+      gap = coordinate(color, axis, backs) - center[axis]
+      spread[axis] += swatches.pixels[i] * (gap * gap)
+    }
+  }
+
+  Cluster { swatches, center, spread, error: spread[..axes].sum() }
+}
+
+fn Cluster.can_split(self) -> Bool { @swatches.colors.size > 1 }
 
 inline fn Swatches.center_of(self, start: Int, end: Int) -> Point {
   (pixels, backs) = (@pixels[start..end], copy @backs)
@@ -174,43 +188,59 @@ inline fn Swatches.center_of(self, start: Int, end: Int) -> Point {
   center
 }
 
-// Returns false if every cluster is down to one color.
-fn split_worst(edit clusters: List<Cluster>, edit swatches: Swatches) -> Bool {
-  worst = clusters.find_max_by(cluster => (cluster.end - cluster.start > 1, cluster.error))
-    else return false
+const splits_at_once = 8
 
-  Cluster { start, end, .. } = clusters[worst]
-  if end - start == 1 { return false }
-  middle = split(edit swatches, clusters[worst])
-  clusters[worst] = Cluster(swatches, start, middle)
-  clusters.push(Cluster(swatches, middle, end))
+// Returns false if every cluster is down to one color.
+fn split_worst(edit clusters: List<Cluster>) -> Bool {
+  worst = clusters.find_max_by(cluster => (cluster.can_split(), cluster.error)) else return false
+  if not clusters[worst].can_split() { return false }
+
+  // A split doesn't depend on the others, so those that will come next are worked out beside it.
+  if clusters[worst].halves.is_empty() {
+    var waiting = List.filled_by(clusters.size, at => at)
+    waiting.retain(at => clusters[at].can_split() and clusters[at].halves.is_empty())
+    waiting.sort_by(at => (at != worst, -clusters[at].error))
+    waiting.truncate(splits_at_once)
+    for i, halves in take parallel.map(waiting, at => halves_of(clusters[at])) {
+      clusters[waiting[i]].halves = halves
+    }
+  }
+
+  var halves = clusters[worst].halves.take()
+  clusters.push(halves.remove(1))
+  clusters[worst] = halves.remove(0)
   true
 }
 
-// Sorts the cluster into two groups, and returns where the second starts. It cuts across the widest
+fn halves_of(cluster: Cluster) -> List<Cluster> {
+  var swatches = copy cluster.swatches
+  middle = split(edit swatches, cluster.center, cluster.spread)
+  [Cluster(swatches.part(0, middle)), Cluster(swatches.part(middle, swatches.colors.size))]
+}
+
+// Sorts the swatches into two groups, and returns the size of the first. It cuts across the widest
 // axis, and then lets each swatch move to the nearer group.
-simd fn split(edit swatches: Swatches, cluster: Cluster) -> Int {
+simd fn split(edit swatches: Swatches, center: Point, spread: Point) -> Int {
   simd512.enable()
-  Cluster { start, end, center, spread, .. } = cluster
+  end = swatches.colors.size
   backs = copy swatches.backs
   axis = spread[..axes].find_max_by(error => error) else never
-  var middle =
-    swatches.partition(start, end, color => coordinate(color, axis, backs) < center[axis])
+  var middle = swatches.partition(color => coordinate(color, axis, backs) < center[axis])
   for _ in 0..3 {
-    if middle == start or middle == end { break }
-    (first, second) = (swatches.center_of(start, middle), swatches.center_of(middle, end))
-    middle = swatches.partition(start, end, color => {
+    if middle == 0 or middle == end { break }
+    (first, second) = (swatches.center_of(0, middle), swatches.center_of(middle, end))
+    middle = swatches.partition(color => {
       distance(color, first, backs) < distance(color, second, backs)
     })
   }
 
   // Colors that look exactly alike can be split anywhere.
-  if middle == start or middle == end { start + (end - start) / 2 } else { middle }
+  if middle == 0 or middle == end { end / 2 } else { middle }
 }
 
-inline fn Swatches.partition(edit self, start: Int, end: Int, goes_first: fn(u32) -> Bool) -> Int {
-  edit colors = @colors[start..end]
-  edit pixels = @pixels[start..end]
+inline fn Swatches.partition(edit self, goes_first: fn(u32) -> Bool) -> Int {
+  edit colors = @colors[..]
+  edit pixels = @pixels[..colors.size]
   var firsts = List.filled(colors.size, u32(0)), size = 0
   for i, color in colors {
     firsts[i] = if goes_first(color) { 1 } else { 0 }
@@ -224,7 +254,7 @@ inline fn Swatches.partition(edit self, start: Int, end: Int, goes_first: fn(u32
     size += is_first
   }
 
-  start + size
+  size
 }
 
 inline fn distance(color: u32, point: Point, backs: Point) -> F64 {

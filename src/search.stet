@@ -107,7 +107,7 @@ fn seems_roomy(image: Picture, cap: Int) -> Bool {
     )
   }
 
-  cap >= unlike / 4 * 3
+  cap >= unlike
 }
 
 data Searched { census: Census, palettes: List<List<Color>>, bisections: List<Bisection> }
@@ -180,6 +180,11 @@ fn next_recipes(bisections: [Bisection], at_once: Size, limits: Limits) -> List<
     }
 
     unfinished -= 1
+  }
+
+  // The first steps take little time but for compressing, so the likeliest next one joins them.
+  if at_once > 1 and recipes.first() is some(Recipe { palette: largest, step: 0 }) {
+    recipes.insert(0, Recipe { palette: largest, step: bisection.second_step })
   }
 
   recipes
