@@ -15,8 +15,12 @@ pub type Sticker {
 }
 
 // `cores` is how many to keep busy.
-pub fn fit(original: Picture, limits: Limits, backgrounds: Backgrounds, cores: Size = 1) -> Sticker
-    fails Refused {
+pub fn fit(
+  take original: Picture,
+  limits: Limits,
+  backgrounds: Backgrounds,
+  cores: Size = 1,
+) -> Sticker fails Refused {
   claim if succeeds {
     result.file.size <= limits.cap and decode(result.file) == result.picture
   }
@@ -68,9 +72,14 @@ fn outcome(original: Picture, limits: Limits, backgrounds: Backgrounds, cores: S
   :fitted(fit(original, limits, backgrounds, cores) catch refusal { return :refused(refusal) })
 }
 
-fn without_hidden_colors(image: Picture) -> Picture {
-  pixels = image.pixels.map(color => if color.alpha == 0 { clear } else { color })
-  Picture { width: image.width, height: image.height, pixels }
+fn without_hidden_colors(take image: Picture) -> Picture {
+  Picture { width, height, pixels } = take image
+  var visible = take pixels
+  for edit color in visible {
+    if color.alpha == 0 { color = clear }
+  }
+
+  Picture { width, height, pixels: visible }
 }
 
 // The search is trusted with nothing but the size: the file is read back and judged afresh.
