@@ -21,11 +21,11 @@ const palette_sizes: [Size; 6] = [4, 16, 32, 64, 128, 256]
 // `cores` only decides how many drafts are made ahead of need, and never changes the answer.
 pub fn best_draft(image: Picture, limits: Limits, backgrounds: Backgrounds, cores: Size) -> Draft
     fails Refused {
-  tested claim if succeeds {
+  claim if succeeds {
     result.file.size <= limits.cap and result.error <= limits.max_error
   }
 
-  tested claim if fails Refused(refusal) { refusal.smallest > limits.cap }
+  claim if fails Refused(refusal) { refusal.smallest > limits.cap }
 
   tried = contenders(image, limits, backgrounds, cores)
   good_enough = tried.filter(draft => draft.error <= limits.max_error)
