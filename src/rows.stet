@@ -4,7 +4,6 @@
 // before it, and a copy from the row above. A step costs its pixels' squared errors, plus its price
 // for the bits that it takes. paths.stet searches a row, and this follows the cheapest path back.
 
-import hint
 import parallel
 import cpu/simd512
 import ./canvas { Canvas }
@@ -111,7 +110,6 @@ simd fn follow_back(
   edit row: [u8],
   edit usage: Usage,
 ) {
-  hint.no_inline()
   stops = trail.stops[..stop_count]
   var end = row.size, at = stops.size - 1
   while end > 0 {
