@@ -11,17 +11,24 @@ import ./tallies
 const rounds = 3
 
 // Gives `looks.errors`' average, with no need for the whole picture in color.
-pub fn error_of(canvas: Canvas, indexed: Indexed) -> Level {
+pub simd fn error_of(canvas: Canvas, indexed: Indexed) -> Level {
   var palette = [clear; 256], colors = [clear; looks.batch_size], sums = ErrorSums {}
   palette[..indexed.palette.size].copy_from(indexed.palette)
   for start in 0..indexed.indexes.size by looks.batch_size {
     indexes = indexed.indexes[start..].first_items(looks.batch_size)
-    for i, index in indexes { colors[i] = palette[index] }
     original = canvas.image.pixels[start..start + indexes.size]
+    if is_clear(original) { continue }
+    for i, index in indexes { colors[i] = palette[index] }
     sums.add(original, colors[..indexes.size], canvas.backgrounds)
   }
 
   sums.errors().average
+}
+
+inline fn is_clear(pixels: [Color]) -> Bool {
+  var bits = u32(0)
+  for color in pixels { bits |= color.packed() }
+  bits >> 24 == 0
 }
 
 // `bit_price` is how much squared error a saved bit is worth.
@@ -50,7 +57,7 @@ pub fn quantize(canvas: Canvas, start: [Color], bit_price: F64) -> Indexed {
     kept = recenter(canvas, colors, indexes)
     colors = kept.map(entry => entry.color)
     usage.literals = kept.map(entry => usage.literals[entry.old_index])
-    if round == rounds { renumber(edit indexes, kept) }
+    if round == rounds { renumber(edit indexes, kept) } else { indexes = [] }
   }
 
   Indexed { width: image.width, height: image.height, palette: colors, indexes }

@@ -81,3 +81,8 @@ test "it only gives up on a stream that would be over the limit" (seed: u32, lim
 }
 
 expect deflate_within(noise(900), 30, 200, 300) fails TooLarge { .. }
+
+test "runs longer than a stretch get the plain compressor's stream" {
+  run = List.filled(each(1282, 1283, 1284, 5000), u8(7))
+  expect_plain_bytes(run + noise(9) + run + noise(20), run.size + 9, 9000)
+}

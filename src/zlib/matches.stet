@@ -10,19 +10,24 @@ import ./buckets {
   Buckets, depth, distance_back, match_end, plain_hash, run_hash, run_key, starts_run,
 }
 
-// The bytes up to `end` are the same as those `distance` back.
-pub data Repeat { end: u32, distance: Distance, distance_span: u8 }
+// The bytes up to its end are the same as those `distance` back. A block has so many of these that
+// they're kept small: `packed` has the distance's span, and above that just the end's lowest bits.
+pub type Repeat { pub readonly distance: Distance, packed: u16 }
 
-// Positions that have the same repeats, from `first` on. It lasts until the next stretch's start.
-// Each repeat ends later than the one before, and has room for a match at all of the positions.
-pub data Stretch { start: u32, first: u32 }
+pub inline fn Repeat.distance_span(self) -> Int { @packed % 32 }
 
-// The last stretch is empty, and starts at the end of the block.
+// This may be more than `max_match`. The position has to be in the repeat's stretch.
+pub inline fn Repeat.length_at(self, at: Int) -> Int { (Int(@packed / 32) - at) & 2047 }
+
+// Even with two of the longest matches after it, this is short enough for a repeat's bits.
+const longest_stretch = 1024
+
+// Positions in a row that have the same repeats. Each of those ends later than the one before, and
+// has room for a match at all of the positions. If there are more than two, they're inside a run.
+pub data Stretch { positions: u16, repeats: u16 }
+
+// The stretches cover the block, and have their repeats in turn.
 pub type Matches { pub readonly stretches: List<Stretch>, pub readonly repeats: List<Repeat> }
-
-pub inline fn Matches.repeats_of(self, number: Int) -> [Repeat] {
-  @repeats[@stretches[number].first..@stretches[number + 1].first]
-}
 
 // A distance that's always tried. The bytes from the current position to `end` are known to match.
 data Probe { distance: Distance, end: Int = 0 }
@@ -36,6 +41,7 @@ type Finder {
   size: Size,
   start: Size,
   found: Matches = Matches { stretches: [], repeats: [] },
+  closed_repeats: Size = 0,  // Those after this many belong to the next stretch.
   probes: List<Probe>,
   run_lengths: List<u16>,  // By where each run of three or more stops, up to `max_match`.
 
@@ -75,27 +81,29 @@ pub simd fn find(bytes: [u8], start: Size, stride: Size) -> Matches {
     }
   }
 
-  finder.open_stretch(max(at, start))
-  finder.open_stretch(bytes.size)
+  finder.close_stretch(bytes.size - max(at, start))
   take finder.found
 }
 
-inline fn Finder.open_stretch(edit self, at: Int) {
-  @found.stretches.push(Stretch { start: u32(at - @start), first: u32(@found.repeats.size) })
+inline fn Finder.close_stretch(edit self, positions: Int) {
+  repeats = @found.repeats.size - replace(edit @closed_repeats, @found.repeats.size)
+  @found.stretches.push(Stretch { positions: u16(positions), repeats: u16(repeats) })
 }
 
 inline fn Finder.add_repeat(edit self, distance: Int, end: Int) {
-  @found.repeats.push(Repeat {
-    end: u32(end - @start),
-    distance: Distance(distance),
-    distance_span: u8(blocks.distance_span(Distance(distance))),
-  })
+  span = blocks.distance_span(Distance(distance))
+  packed = u16.wrap((end - @start) * 32 + span)
+  @found.repeats.push(Repeat { distance: Distance(distance), packed })
 }
 
 // `latest` is from the position's bucket, and is empty if it has none.
 inline fn Finder.add_position(edit self, at: Int, latest: [u32]) {
+  @add_repeats_at(at, latest)
+  @close_stretch(1)
+}
+
+inline fn Finder.add_repeats_at(edit self, at: Int, latest: [u32]) {
   bytes = @padded
-  @open_stretch(at)
   limit = min(@size, at + max_match)
   var best_end = at + min_match - 1
   for number in 0..@probes.size {
@@ -151,9 +159,10 @@ inline fn Finder.add_run(edit self, edit table: Buckets, first: Int, end: Int) {
   }
 
   inside = end - max(first + 1, @start)
-  if inside > max_match {
-    @open_stretch(end - inside)
-    @add_repeat(1, end)
+  for at in end - inside..end - max_match by longest_stretch {
+    positions = min(end - max_match - at, longest_stretch)
+    @add_repeat(1, at + positions + max_match)
+    @close_stretch(positions)
   }
 
   if inside < min_match { return }
@@ -217,7 +226,7 @@ inline fn Finder.try_twin(
 inline fn Finder.add_inside(edit self, end: Int, most_left: Int) {
   var left = most_left
   while left >= min_match {
-    @open_stretch(end - left)
+    first_left = left
     @add_repeat(1, end)
     reach = Int(@reaches[left])
     var best_end = end, next_twin = min_match - 1, least_reach = 0, most_reach = max_distance
@@ -237,5 +246,6 @@ inline fn Finder.add_inside(edit self, end: Int, most_left: Int) {
 
     left -= 1
     while left > next_twin and least_reach <= @reaches[left] <= most_reach { left -= 1 }
+    @close_stretch(first_left - left)
   }
 }

@@ -25,10 +25,16 @@ pub fn parse(block: [u8], found: Matches) -> List<Token> {
 
 // Walks through the block, and takes a literal wherever `choose` gives no match.
 inline fn follow(block: [u8], found: Matches, choose: fn(Int, [Repeat]) -> Match?) -> List<Token> {
-  var tokens = List<Token>(), at = 0, stretch = 0
+  var tokens = List<Token>(), at = 0, stretches = 0, stretch_end = 0, first = 0, last = 0
   while at < block.size {
-    while found.stretches[stretch + 1].start <= at { stretch += 1 }
-    if choose(at, found.repeats_of(stretch)) is some(chosen) {
+    while stretch_end <= at {
+      stretch = found.stretches[stretches]
+      stretches += 1
+      stretch_end += stretch.positions
+      (first, last) = (last, last + stretch.repeats)
+    }
+
+    if choose(at, found.repeats[first..last]) is some(chosen) {
       tokens.push(:repeat(chosen))
       at += chosen.length
     } else {
@@ -41,8 +47,9 @@ inline fn follow(block: [u8], found: Matches, choose: fn(Int, [Repeat]) -> Match
 }
 
 inline fn longest_match(at: Int, repeats: [Repeat]) -> Match? {
-  longest = repeats.first_where(repeat => repeat.end - at >= max_match) else (try repeats.last())
-  Match { length: Length(min(longest.end - at, max_match)), distance: longest.distance }
+  longest =
+    repeats.first_where(repeat => repeat.length_at(at) >= max_match) else (try repeats.last())
+  Match { length: Length(min(longest.length_at(at), max_match)), distance: longest.distance }
 }
 
 // Of the steps that are on a cheapest path, this prefers a literal, and then the shortest match.
@@ -134,8 +141,8 @@ inline fn for_each_match(
   ahead = to_end[at..at + max_match + 1]
   var span = 0
   for repeat in repeats {
-    length = repeat.end - at
-    distance_cost = costs.distances[repeat.distance_span]
+    length = repeat.length_at(at)
+    distance_cost = costs.distances[repeat.distance_span()]
 
     // In the middle of a very long repeat, there's nothing to gain by stopping early.
     if length >= max_match {
@@ -165,10 +172,11 @@ simd fn find_costs_to_end(block: [u8], found: Matches, costs: Costs, edit padded
   simd.enable_gathers()
   padded.fill(unknown)
   padded[lanes + block.size] = 0
-  var end = block.size, next = u32(0)
-  for number in reverse 0..found.stretches.size - 1 {
-    start = Int(found.stretches[number].start)
-    repeats = found.repeats_of(number)
+  var end = block.size, next = u32(0), repeats_left = found.repeats.size
+  for stretch in reverse found.stretches {
+    start = end - stretch.positions
+    repeats = found.repeats[repeats_left - stretch.repeats..repeats_left]
+    repeats_left -= stretch.repeats
 
     // A stretch of more than two positions is the inside of a run.
     while end - start > 2 {
@@ -187,7 +195,7 @@ simd fn find_costs_to_end(block: [u8], found: Matches, costs: Costs, edit padded
       // A match that ends among these same positions seldom saves as much as it costs.
       var cheapest_distance = unknown
       for repeat in repeats {
-        cheapest_distance = min(cheapest_distance, costs.distances[repeat.distance_span])
+        cheapest_distance = min(cheapest_distance, costs.distances[repeat.distance_span()])
       }
 
       if highest > lowest +% cheapest_distance +% costs.cheapest_length {
@@ -226,7 +234,7 @@ inline fn with_literals(leaving: [u32; lanes], literal: u32, next: u32) -> [u32;
 inline fn with_matches(cost: u32, at: Int, repeats: [Repeat], costs: Costs, to_end: [u32]) -> u32 {
   var best = cost
   longest = repeats.last() else return best
-  if longest.end - at < 12 or longest.end - at >= max_match {
+  if longest.length_at(at) < 12 or longest.length_at(at) >= max_match {
     for_each_match(at, repeats, costs, to_end, (_, _, total) => { best = min(best, total) })
     return best
   }
@@ -235,8 +243,8 @@ inline fn with_matches(cost: u32, at: Int, repeats: [Repeat], costs: Costs, to_e
   ahead = to_end[at..at + max_match + 1]
   var steps = [[unknown; lanes]; 2]
   for repeat in reverse repeats {
-    length = repeat.end - at
-    distance_cost = costs.distances[repeat.distance_span]
+    length = repeat.length_at(at)
+    distance_cost = costs.distances[repeat.distance_span()]
     best = min(best, distance_cost +% costs.lengths[spans[length]] +% ahead[length])
     for half in 0..2 {
       for k in 0..lanes {
@@ -282,11 +290,11 @@ inline fn costs_of_leaving(
   ahead = padded[end..end + max_match + lanes]
   var best = [unknown; lanes], served = [i32(0); lanes], span = 0
   for repeat in repeats {
-    distance_cost = costs.distances[repeat.distance_span]
-    shortest = repeat.end - (end - 1)
+    distance_cost = costs.distances[repeat.distance_span()]
+    shortest = repeat.length_at(end - 1)
     var lengths = [i32(0); lanes]
     for k in 0..lanes { lengths[k] = i32.wrap(shortest + lanes - 1) -% i32(k) }
-    longest = repeat.end - first
+    longest = shortest + (end - 1 - first)
     if longest >= max_match {
       step = distance_cost +% costs.lengths[spans[max_match]]
       for k in 0..lanes {
@@ -297,7 +305,7 @@ inline fn costs_of_leaving(
       if shortest >= max_match { break }
     }
 
-    rest = distance_cost +% padded[lanes + repeat.end]
+    rest = distance_cost +% padded[lanes + end - 1 + shortest]
     from = max_match + 1 - shortest
     length_costs = costs.shortfalls[from..from + lanes]
 
