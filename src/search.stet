@@ -150,11 +150,9 @@ fn exact_trial(image: Picture, limit: Int?) -> Trial {
 
 // Takes all of the palettes' bisections forward together.
 fn bisect(canvas: Canvas, palettes: [List<Color>], limits: Limits, cores: Size) -> List<Bisection> {
-  // A draft that's searched in bands keeps several cores busy by itself.
-  at_once = cores
   var bisections = List.filled(palettes.size, Bisection())
   loop {
-    recipes = next_recipes(bisections, at_once, limits)
+    recipes = next_recipes(bisections, cores, limits)
     if recipes.is_empty() { return bisections }
     trials = parallel.map(recipes, recipe => {
       try_step(canvas, palettes[recipe.palette], recipe.step, limits.max_error, error => {

@@ -3,8 +3,8 @@ import ./picture { rgba }
 import ./png/decode { decode }
 import ./samples { Paint, SmallSide, badge, painted }
 
-fn best(image: Picture, cap: Int, max_error: Level) -> Draft {
-  best_draft(image, Limits { cap, max_error }, usual_backgrounds, 4)
+fn best(image: Picture, cap: Int, max_error: Level, cores: Size = 4) -> Draft {
+  best_draft(image, Limits { cap, max_error }, usual_backgrounds, cores)
 }
 
 fn smallest_size(image: Picture, cap: Int, max_error: Level) -> Int {
@@ -93,4 +93,8 @@ test "any picture gets the plain search's answer" (
   max_error: u8,
 ) {
   expect_plain_answer(painted(width, 3, paints), cap, Level.units(Int(max_error) * 20))
+}
+
+test "the number of cores doesn't change the answer" {
+  expect best(badge(20), 400, 12, each(2, 4, 64)) == best(badge(20), 400, 12, 1)
 }

@@ -48,3 +48,20 @@ def static(width, height):
     """Every channel is random, which is the slowest picture to fit."""
     rng = random.Random(2)
     return [[tuple(rng.randbytes(4)) for _ in range(width)] for _ in range(height)]
+
+
+def patches(width, height, seed, count, shading=3, grain=0):
+    """Overlapping discs of solid or see-through paint. It uses only whole numbers, so it's the same everywhere."""
+    rng = random.Random(seed)
+    rows = [[(0, 0, 0, 0)] * width for _ in range(height)]
+    for _ in range(count):
+        cx, cy, radius = rng.randrange(width), rng.randrange(height), 1 + rng.randrange(max(width, height) // 4 + 1)
+        color, is_solid = rng.randbytes(3), rng.randrange(3)
+        slopes = [rng.randint(-shading, shading) for _ in color]
+        for y in range(max(cy - radius, 0), min(cy + radius, height)):
+            half = math.isqrt(radius**2 - (y - cy) ** 2)
+            for x in range(max(cx - half, 0), min(cx + half + 1, width)):
+                noise = rng.randrange(grain + 1) if grain else 0
+                levels = (min(max(c + slope * (x - cx + y - cy) // 16 + noise, 0), 255) for c, slope in zip(color, slopes))
+                rows[y][x] = (*levels, 255 if is_solid else 200 - min(abs(x - cx) * shading // 4, 199))
+    return rows
