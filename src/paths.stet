@@ -124,11 +124,11 @@ pub inline fn Trail.search(
 }
 
 inline fn Trail.make_room(edit self, marks: Size) {
-  if @marks.size < marks { @marks.grow_to(2 * marks, Mark {}) }
+  if @marks.size < marks { @marks.grow_to(marks + marks / 8, Mark {}) }
 }
 
-// Brings `earlier` up to date, and returns whether it already was. In a calm, the paths of one
-// pixel can't change.
+// Brings `earlier` up to date, and returns whether it already was. It leaves out the paths that
+// are one pixel long, which can't change in a calm.
 inline fn Field.catch_up(edit self, awake: GroupSet) -> Bool {
   var rest = awake, same = u16.max_value()
   while rest != 0 {

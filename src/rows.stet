@@ -10,7 +10,7 @@ import ./canvas { Canvas }
 import ./groups
 import ./looks { Look }
 import ./paths { Field, Trail, no_copy }
-import ./picture { Color, Picture }
+import ./picture { Color }
 import ./strips { Plan, copy_shifts }
 
 // What each kind of step costs, in squared error. `literals` has a price for each palette entry.
@@ -25,12 +25,6 @@ pub data Choice { indexes: List<u8>, usage: Usage }
 // first row can't copy from above, so an ordinary sticker is left whole.
 const usual_band_size = 1 << 18
 
-pub fn band_count(image: Picture) -> Size {
-  image.height.ceil_div(band_rows(image, usual_band_size))
-}
-
-fn band_rows(image: Picture, band_size: Size) -> Size { max(band_size / image.width, 1) }
-
 // The palette needs an entry that each pixel may become.
 pub fn choose(
   canvas: Canvas,
@@ -42,7 +36,7 @@ pub fn choose(
 
   plan = plan_for(canvas, palette, prices)
   width = canvas.image.width
-  band_pixels = band_rows(canvas.image, band_size) * width
+  band_pixels = max(band_size / width, 1) * width
   var indexes = List.filled(canvas.census.numbers.size, u8(0))
   var usage = Usage { literals: List.filled(palette.size, 0) }
   var parts = List.filled(indexes.size.ceil_div(band_pixels), usage)

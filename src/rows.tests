@@ -3,7 +3,7 @@ import ./looks { Backgrounds, usual_backgrounds }
 import ./palette
 import ./plain_rows
 import ./samples { badge, patchwork }
-import ./picture { clear, rgba }
+import ./picture { Picture, clear, rgba }
 
 fn gray(level: u8, alpha: u8 = 255) -> Color { rgba(level, level, level, alpha) }
 

@@ -141,7 +141,7 @@ fn sort_out(
 }
 
 fn exact_trial(image: Picture, limit: Int?) -> Trial {
-  file = encode.full_color_within(image, limit) catch TooLarge { at_least } {
+  file = encode.encode_full_color(image, limit) catch TooLarge { at_least } {
     return Trial { step: 0, error: 0, outcome: :abandoned(at_least) }
   }
 
@@ -199,7 +199,7 @@ fn try_step(
   indexed = drafts.quantize(canvas, colors, bit_price(step))
   error = drafts.error_of(canvas, indexed)
   if error > max_error { return Trial { step, error, outcome: :too_rough } }
-  file = encode.indexed_within(indexed, limit_for(error)) catch TooLarge { at_least } {
+  file = encode.encode_indexed(indexed, limit_for(error)) catch TooLarge { at_least } {
     return Trial { step, error, outcome: :abandoned(at_least) }
   }
 

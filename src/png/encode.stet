@@ -14,12 +14,8 @@ pub data Indexed { width: Side, height: Side, palette: List<Color>, indexes: Lis
   where indexes.size == width * height and 1 <= palette.size <= max_colors
 
 // Solid colors should come last in the palette, since those at its end need no alpha in the file.
-pub fn encode_indexed(image: Indexed) -> List<u8> {
-  indexed_within(image, none) catch _ { panic("there was no limit") }
-}
-
 // This may give up on a file that would be over `limit` bytes, or it may finish it.
-pub fn indexed_within(image: Indexed, limit: Int?) -> List<u8> fails TooLarge {
+pub fn encode_indexed(image: Indexed, limit: Int? = none) -> List<u8> fails TooLarge {
   depth: Depth = match image.palette.size {
     1..=2 => 1
     3..=4 => 2
@@ -63,12 +59,8 @@ fn pack(indexes: [u8], depth: Depth, edit out: List<u8>) {
 }
 
 // Keeps every color exactly, and leaves out alpha if every pixel is solid.
-pub fn encode_full_color(image: Picture) -> List<u8> {
-  full_color_within(image, none) catch _ { panic("there was no limit") }
-}
-
 // This may give up on a file that would be over `limit` bytes, or it may finish it.
-pub fn full_color_within(image: Picture, limit: Int?) -> List<u8> fails TooLarge {
+pub fn encode_full_color(image: Picture, limit: Int? = none) -> List<u8> fails TooLarge {
   color_type: ColorType = if image.pixels.all(color => color.alpha == 255) { :rgb } else { :rgba }
   rows = filters.filtered_rows(image, color_type.channels, color => color)
   stream = deflate_within(rows, rows.size / image.height, limit)
