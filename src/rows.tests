@@ -163,3 +163,17 @@ test "any picture's rows are chosen as the plain search chooses them" (
   canvas = Canvas(image, if seed % 2 == 0 { usual_backgrounds } else { backgrounds })
   expect_plain_choice(canvas, min(4 + Int(size), 256), bit_price, 1 + 20 * rng.below(3), 300)
 }
+
+// With a gap between the two groups, each sleeps as much as it may, and runs have to cross it.
+test "a group that sleeps is on no cheapest path" {
+  colors = List.filled_by(32, i => gray(u8(if i < 16 { i + 4 } else { i + 28 })))
+
+  // A run may cross a far stretch if a new one is dear, or start early if literals are.
+  (before, after, run_price) = each((40, 40, 20_000.0), (0, 3, 10.0))
+  levels =
+    List.filled(before, u8(19)) + List.filled(9, u8(each(34..46))) + List.filled(after, u8(19))
+  image = Picture { width: levels.size, height: 1, pixels: levels.map(level => gray(level)) }
+  prices = flat_prices(colors, 1500.0, F32(run_price))
+  expect choose(Canvas(image, usual_backgrounds), colors, prices)
+    == plain_rows.choose(image, colors, prices, usual_backgrounds, 600)
+}
