@@ -23,4 +23,4 @@
 - FOLDER is made if it's missing, and an earlier run's files in it are replaced. A refusal leaves them as they were.
 - The previews are written before the sticker, each file whole or not at all. After exit code 3, they may be newer than it.
 - The same picture and options give the same bytes, on any number of cores.
-- There's no limit on a picture's size. Time and memory grow with its pixels: 4096 × 4096 takes about 45 s and 500 MB.
+- There's no limit on a picture's size. Time and memory grow with its pixels: 4096 × 4096 takes about 8 s and 300 MB.

@@ -11,8 +11,8 @@ backgrounds.
     $ tmp/fit-sticker samples/jelly.png tmp/fitted --cap 3K
     fit-sticker: samples/jelly.png is refused: the smallest size reached within the error limit of 4.00 is 5,042 bytes, and the cap is 3,000
 
-The sample starts at 47,854 bytes. On four cores, a 360 × 360 sticker like it takes about a second,
-and one of 1024 × 1024 about five.
+The sample starts at 47,854 bytes. On four cores with AVX-512, a 360 × 360 sticker like it takes about
+0.2 s and 20 MB, and one of 1024 × 1024 from 0.4 to 1 s and 45 MB. With only AVX2 it's about a third slower.
 
 | Option | Meaning |
 |-|-|
@@ -31,18 +31,25 @@ rounded up to two places.
 ## How it works
 1. src/palette.stet builds palettes of 4 to 256 colors with alpha, by how they look on both backgrounds.
 2. src/rows.stet finds a shortest path along each row, through single pixels, runs and copies of the
-   row above. A step costs its error plus a price for its bits.
+   row above. A step costs its error plus a price for its bits. The search itself is in
+   src/paths.stet, which leaves out the entries that are too far from a pixel to matter.
 3. src/drafts.stet moves each entry to suit the pixels that it got, drops those that aren't worth
    their bits, and searches the rows again.
-4. src/search.stet bisects on the price, and keeps the file with the least error under the cap. If
-   the sticker fits in full color, it loses nothing.
+4. src/bisection.stet bisects on the price, and src/search.stet keeps the file with the least error
+   under the cap. If the sticker fits in full color, it loses nothing.
 5. src/sticker.stet reads that file back and checks it. src/png and src/zlib are the codecs.
+
+The plain_*.tests files have slow, simple versions of the palettes, the row search and the compressor,
+which the fast ones have to match exactly. To time a build on a set of 30 stickers:
+
+    $ python3 bench/draw.py tmp/set
+    $ python3 bench/run.py tmp/fit-sticker tmp/set
 
 ## What's proved, checked and tested
 **Proved, for every input:**
 - A fitted sticker is never larger than the cap, and the size that a refusal names is above the cap.
 - Two pictures that differ only under their clear pixels get the same sticker, byte for byte, or the
-  same refusal. Getting those pictures from their files is only tested.
+  same refusal, on the same number of cores. Getting those pictures from their files is only tested.
 - No file or folder is written until a sticker has been fitted.
 - No file can crash the PNG reader, short of running out of memory.
 
@@ -54,6 +61,7 @@ that no sticker gets past those checks. If one failed, the command would stop an
 - That the files are valid PNG, that the error follows the formula above, and that the previews show
   the sticker. The scripts in test/ check these with a separate reader, which needs Python 3.
 - That each row's path is as cheap as a plain search's.
+- That the fast code gives the same bytes as the plain versions, and on any number of cores.
 - That a sticker is accepted exactly when the cap is at least the size that a refusal names. That's
   the smallest that this search finds, and not the smallest possible.
 - That the right bytes go to the right names, and that the original is never replaced.
