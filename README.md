@@ -51,7 +51,7 @@ which the fast ones have to match exactly. To time a build on a set of 30 sticke
 - Two pictures that differ only under their clear pixels get the same sticker, byte for byte, or the
   same refusal, on the same number of cores. Getting those pictures from their files is only tested.
 - No file or folder is written until a sticker has been fitted.
-- No file can crash the PNG reader, short of running out of memory.
+- No file can crash or hang the PNG reader, short of running out of memory.
 
 **Checked on every run,** by reading the fitted file back: its width and height are the same, clear
 pixels are still clear, solid ones are still solid, and the error is within the limit. It's proved

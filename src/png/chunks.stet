@@ -58,6 +58,9 @@ pub fn read_contents(file: [u8]) -> Contents fails Unreadable {
 }
 
 pub fn has_color_profile(file: [u8]) -> Bool fails Unreadable {
+  claim never panics
+  claim terminates
+
   read_contents(file).has_color_profile
 }
 

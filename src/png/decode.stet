@@ -8,6 +8,10 @@ import /src/picture { Color, Picture, Side, clear, rgba }
 import /src/zlib/inflate
 
 pub fn decode(file: [u8]) -> Picture fails Unreadable {
+  // `stet prove` covers these two, and leaves the `must` line to a release.
+  claim never panics
+  claim terminates
+
   contents = chunks.read_contents(file)
   Header { width, height, .. } = contents.header
   passes = passes_of(contents.header)

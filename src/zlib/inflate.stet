@@ -40,6 +40,8 @@ fn read_header(edit reader: Reader) {
 
 fn read_blocks(edit reader: Reader, size: Size, edit output: List<u8>) {
   loop {
+    decreases reader.remaining()
+
     is_last = reader.unsigned(1) == 1
     match reader.unsigned(2) {
       0 => read_stored(edit reader, size, edit output)
@@ -56,6 +58,8 @@ fn read_blocks(edit reader: Reader, size: Size, edit output: List<u8>) {
 }
 
 fn read_stored(edit reader: Reader, size: Size, edit output: List<u8>) {
+  claim reader.remaining() <= old reader.remaining()
+
   _ = reader.align()
   count = reader.unsigned(16)
   if reader.unsigned(16) != 0xffff - count { fail Damaged.bad_header }
@@ -64,7 +68,11 @@ fn read_stored(edit reader: Reader, size: Size, edit output: List<u8>) {
 }
 
 fn read_tokens(edit reader: Reader, codes: Codes, size: Size, edit output: List<u8>) {
+  claim reader.remaining() <= old reader.remaining()
+
   loop {
+    decreases reader.remaining()
+
     symbol = codes.literals.read_symbol(edit reader)
     if symbol == end_of_block { return }
     if symbol < end_of_block {
@@ -109,6 +117,8 @@ const fixed_codes = Codes {
 }
 
 fn read_codes(edit reader: Reader) -> Codes {
+  claim reader.remaining() <= old reader.remaining()
+
   literal_count = reader.unsigned(5) + first_length_symbol
   count = literal_count + reader.unsigned(5) + 1
   var header_lengths = List.filled(19, CodeLength(0))
