@@ -36,7 +36,8 @@ rounded up to two places.
 3. src/drafts.stet moves each entry to suit the pixels that it got, drops those that aren't worth
    their bits, and searches the rows again.
 4. src/bisection.stet bisects on the price, and src/search.stet keeps the file with the least error
-   under the cap. If the sticker fits in full color, it loses nothing.
+   under the cap. It tries two full-color files too, with PNG's filters and without, and if either
+   fits, the sticker loses nothing. Another program's file, such as the original, may be a little smaller.
 5. src/sticker.stet reads that file back and checks it. src/png and src/zlib are the codecs.
 
 The plain_*.tests files have slow, simple versions of the palettes, the row search and the compressor,

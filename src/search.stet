@@ -7,7 +7,7 @@ import ./drafts
 import ./looks { Backgrounds, Level }
 import ./palette
 import ./picture { Color, Picture }
-import ./png/encode
+import ./png/encode { Filtering }
 import ./zlib/deflate { TooLarge }
 
 pub data Draft { file: List<u8>, error: Level }
@@ -35,8 +35,9 @@ pub fn best_draft(image: Picture, limits: Limits, backgrounds: Backgrounds, core
   fail Refused { smallest: smallest.file.size }
 }
 
-// A draft that was given up for being over the cap. It's in full color if it has no recipe.
-data Abandoned { at_least: Int, recipe: Recipe? }
+// A draft that was given up for being over the cap.
+data Abandoned { at_least: Int, source: Source }
+type Source = full_color(Filtering) | indexed(Recipe)
 data Recipe { palette: Int, step: Int }
 
 // Returns every draft that might be the best one to fit, or if none fits, the smallest one.
@@ -49,21 +50,19 @@ fn contenders(
   // A sticker that fits in full color has no need to lose anything. Then only a palette with an
   // entry for each of its looks could do better, by being as exact and smaller.
   (exact, searched) = if seems_roomy(image, limits.cap) {
-    first = exact_trial(image, limits.cap)
-    fewest_colors = if first.is_too_large(limits) {
-      0
-    } else {
-      looks.count_looks(image.pixels, backgrounds, encode.max_colors + 1)
-    }
-
-    if fewest_colors > encode.max_colors and first.outcome is :written(file) {
-      return [Draft { file, error: 0 }]
+    first = exact_trials(image, limits)
+    var fewest_colors = 0
+    for (_, trial) in first {
+      if trial.outcome is :written(file) and file.size <= limits.cap {
+        fewest_colors = looks.count_looks(image.pixels, backgrounds, encode.max_colors + 1)
+        if fewest_colors > encode.max_colors { return [Draft { file, error: 0 }] }
+      }
     }
 
     (first, search_palettes(image, fewest_colors, limits, backgrounds, cores))
   } else {
     parallel.both_complete(
-      () => exact_trial(image, limits.cap),
+      () => exact_trials(image, limits),
       () => search_palettes(image, 0, limits, backgrounds, cores),
     )
   }
@@ -73,21 +72,29 @@ fn contenders(
   var found = List<Draft>(), abandoned = List<Abandoned>()
   for number, bisection in bisections {
     for trial in bisection.path {
-      sort_out(trial, Recipe { palette: number, step: trial.step }, edit found, edit abandoned)
+      sort_out(
+        trial,
+        :indexed(Recipe { palette: number, step: trial.step }),
+        edit found,
+        edit abandoned,
+      )
     }
   }
 
-  sort_out(exact, none, edit found, edit abandoned)
+  for (filtering, trial) in exact {
+    sort_out(trial, :full_color(filtering), edit found, edit abandoned)
+  }
+
   if found.any(draft => draft.file.size <= limits.cap) { return found }
 
   // A refusal names the smallest size, so whatever might have that has to be finished after all.
   for unfinished in abandoned.sorted_by(draft => draft.at_least) {
     smallest = found.map(draft => draft.file.size).min()
     if smallest is some(size) and unfinished.at_least >= size { break }
-    trial = if unfinished.recipe is some(recipe) {
-      try_step(canvas, palettes[recipe.palette], recipe.step, limits.max_error, _ => smallest)
-    } else {
-      exact_trial(image, smallest)
+    trial = match unfinished.source {
+      :indexed(recipe) =>
+        try_step(canvas, palettes[recipe.palette], recipe.step, limits.max_error, _ => smallest)
+      :full_color(filtering) => exact_trial(image, filtering, smallest)
     }
 
     if trial.outcome is :written(file) { found.push(Draft { file, error: trial.error }) }
@@ -129,19 +136,32 @@ fn search_palettes(
 
 fn sort_out(
   trial: Trial,
-  recipe: Recipe?,
+  source: Source,
   edit found: List<Draft>,
   edit abandoned: List<Abandoned>,
 ) {
   match trial.outcome {
     :too_rough => {}
     :written(file) => found.push(Draft { file, error: trial.error })
-    :abandoned(at_least) => abandoned.push(Abandoned { at_least, recipe })
+    :abandoned(at_least) => abandoned.push(Abandoned { at_least, source })
   }
 }
 
-fn exact_trial(image: Picture, limit: Int?) -> Trial {
-  file = encode.encode_full_color(image, limit) catch TooLarge { at_least } {
+// Stops at the first full-color file that fits.
+fn exact_trials(image: Picture, limits: Limits) -> List<(Filtering, Trial)> {
+  var trials = List<(Filtering, Trial)>()
+  for filtering in Filtering.all {
+    trial = exact_trial(image, filtering, limits.cap)
+    fits = not trial.is_too_large(limits)
+    trials.push((filtering, trial))
+    if fits { break }
+  }
+
+  trials
+}
+
+fn exact_trial(image: Picture, filtering: Filtering, limit: Int?) -> Trial {
+  file = encode.encode_full_color(image, filtering, limit) catch TooLarge { at_least } {
     return Trial { step: 0, error: 0, outcome: :abandoned(at_least) }
   }
 

@@ -1,3 +1,4 @@
+import random
 import ./looks { usual_backgrounds }
 import ./picture { rgba }
 import ./png/decode { decode }
@@ -42,6 +43,19 @@ test "a picture that fits in full color loses nothing, whatever error is allowed
   expect decode(best(image, each(200, 5000), each(1, 50)).file) == image
 }
 
+test "flat art that only fits without filters loses nothing" {
+  // There are too many colors for a palette, and each one comes back in other company.
+  colors = List.filled_by(300, i => rgba(u8(i % 256), u8(i * i % 251), u8(i / 256), 255))
+  var rng = random.new(1)
+  pixels = List.filled_by(48 * 48, _ => colors[rng.below(300)])
+  image = Picture { width: 48, height: 48, pixels }
+  expect Set.of(pixels).size > encode.max_colors
+  cap = encode.encode_full_color(image, :unfiltered).size
+  expect cap < encode.encode_full_color(image, :filtered).size
+  expect decode(best(image, cap, 50).file) == image
+  expect smallest_size(image, cap - 1, 0) == cap
+}
+
 // The plain search, which finishes every draft of every palette. It gives the best draft that fits,
 // if there is one, and the smallest size within the error limit.
 fn plain_search(image: Picture, limits: Limits) -> (Draft?, Int) {
@@ -68,7 +82,13 @@ fn plain_search(image: Picture, limits: Limits) -> (Draft?, Int) {
     }
   }
 
-  tried.push(Draft { file: encode.encode_full_color(image), error: 0 })
+  for filtering in Filtering.all {
+    file = encode.encode_full_color(image, filtering)
+    fits = file.size <= limits.cap
+    tried.push(Draft { file, error: 0 })
+    if fits { break }
+  }
+
   tried.retain(draft => draft.error <= limits.max_error)
   smallest = tried.map(draft => draft.file.size).min() else never
   tried.retain(draft => draft.file.size <= limits.cap)

@@ -5,6 +5,7 @@ import math
 import os
 import random
 import re
+import shutil
 import subprocess
 import sys
 import time
@@ -83,6 +84,10 @@ plain_png.write("scribbled.png", [[p if p[3] else (*rng.randbytes(3), 0) for p i
 assert fit("scribbled", "out", 8000, 4).returncode == 0
 for ending in ("png", "on-light.png", "on-dark.png"):
     assert contents(f"out/scribbled.{ending}") == contents(f"out/jelly.{ending}")
+
+# Flat art of 10,516 bytes was once refused here, since its rows were always filtered.
+shutil.copy(os.path.join(os.path.dirname(__file__), "../samples/flat360.png"), ".")
+check_fitted("flat360", "out", 12_000, 0)
 
 # The slowest kind of picture, and rows that are too long for DEFLATE to see the one above.
 plain_png.write("static.png", artwork.static(512, 512))

@@ -58,11 +58,22 @@ fn pack(indexes: [u8], depth: Depth, edit out: List<u8>) {
   }
 }
 
+// Filters suit shading. They hurt flat art, whose colors come back exactly.
+pub type Filtering = filtered | unfiltered
+
 // Keeps every color exactly, and leaves out alpha if every pixel is solid.
 // This may give up on a file that would be over `limit` bytes, or it may finish it.
-pub fn encode_full_color(image: Picture, limit: Int? = none) -> List<u8> fails TooLarge {
+pub fn encode_full_color(
+  image: Picture,
+  filtering: Filtering = :filtered,
+  limit: Int? = none,
+) -> List<u8> fails TooLarge {
   color_type: ColorType = if image.pixels.all(color => color.alpha == 255) { :rgb } else { :rgba }
-  rows = filters.filtered_rows(image, color_type.channels, color => color)
+  rows = match filtering {
+    :filtered => filters.filtered_rows(image, color_type.channels, color => color)
+    :unfiltered => filters.unfiltered_rows(image, color_type.channels)
+  }
+
   stream = deflate_within(rows, rows.size / image.height, limit)
   finish_file(start_file(image.width, image.height, 8, color_type), stream)
 }

@@ -5,7 +5,7 @@ import /src/samples { Paint, SmallSide, painted }
 
 test "a full-color file reads back" (width: SmallSide, height: SmallSide, paints: List<Paint>) {
   image = painted(width, height, paints)
-  expect decode(encode_full_color(image)) == image
+  expect decode(encode_full_color(image, each(Filtering.all))) == image
 }
 
 test "an indexed file reads back at every depth" (width: SmallSide, height: SmallSide, step: u8) {

@@ -34,6 +34,23 @@ pub fn filtered_rows(
   stored
 }
 
+// Each row has the code for no filter, and then its pixels as they are.
+pub fn unfiltered_rows(image: Picture, channels: Channels) -> List<u8> {
+  require channels >= 3
+
+  stored_size = 1 + image.width * channels
+  var stored = List.filled(stored_size * image.height, u8(Int(Filter.plain)))
+  for y in 0..image.height {
+    unpack(
+      image.pixels.chunk(y, image.width),
+      color => color,
+      edit stored.chunk(y, stored_size)[1..],
+    )
+  }
+
+  stored
+}
+
 // Leaves out alpha if there's no room for it.
 simd fn unpack(colors: [Color], paint: pure fn(Color) -> Color, edit bytes: [u8]) {
   if bytes.size == 4 * colors.size {
