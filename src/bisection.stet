@@ -4,24 +4,9 @@
 // drafts whatever the cap was, and a sticker is accepted exactly when the cap is at least the size
 // that a refusal names.
 
-import ./looks { Level }
-
-pub data Limits { cap: Int, max_error: Level } where max_error >= 0
-
-// The prices of a bit that are tried, by step. The first is 0, and the rest run from 1/8 to 2^18.
-const price_steps = 256
+import ./trials { Limits, Trial, bit_price, price_steps }
 
 pub const second_step = price_steps / 2
-
-pub fn bit_price(step: Int) -> F64 {
-  if step == 0 { 0.0 } else { (F64(step) / 12.0 - 3.0).exp2() }
-}
-
-// A draft that's over the error limit is never compressed. One that's `abandoned` is known to have
-// at least that many bytes, which is over the cap.
-pub type Outcome = too_rough | written(List<u8>) | abandoned(Int)
-
-pub data Trial { step: Int, error: Level, outcome: Outcome }
 
 // `path` has the trials that the bisection came to, in order. Those in `ahead` were made on a
 // guess, and count for nothing unless it comes to them.
@@ -48,14 +33,6 @@ pub fn Bisection.add(edit self, take trial: Trial, limits: Limits) {
     next = @ahead.remove(at)
     if next.is_too_large(limits) { @low = next.step + 1 } else { @high = next.step }
     @path.push(next)
-  }
-}
-
-pub fn Trial.is_too_large(self, limits: Limits) -> Bool {
-  match @outcome {
-    :too_rough => false
-    :written(file) => file.size > limits.cap
-    :abandoned(_) => true
   }
 }
 

@@ -1,3 +1,6 @@
+import ./looks { Level }
+import ./trials { Outcome }
+
 const limits = Limits { cap: 100, max_error: 4 }
 
 // Makes trials `at_once` at a time, whose outcomes are in no order at all, and returns the path.

@@ -8,12 +8,12 @@ import io
 import parallel
 import settings { SizeBase }
 import system
-import ./bisection { Limits }
 import ./looks { Backgrounds, Level, Rgb, usual_backgrounds }
 import ./picture { Picture }
 import ./png/chunks
 import ./png/decode { decode }
 import ./sticker { Sticker }
+import ./trials { Limits }
 
 // Nothing is written unless a sticker has been fitted.
 claim before io.save(_, _, _) { sticker.fit returned _ }

@@ -1,14 +1,13 @@
 // Looks for the draft with the least error that meets the artist's limits.
 
 import parallel
-import ./bisection { Bisection, Limits, Trial, bit_price }
+import ./bisection { Bisection }
 import ./canvas { Canvas, Census }
-import ./drafts
 import ./looks { Backgrounds, Level }
 import ./palette
 import ./picture { Color, Picture }
 import ./png/encode { Filtering }
-import ./zlib/deflate { TooLarge }
+import ./trials { Limits, Trial }
 
 pub data Draft { file: List<u8>, error: Level }
 
@@ -35,10 +34,16 @@ pub fn best_draft(image: Picture, limits: Limits, backgrounds: Backgrounds, core
   fail Refused { smallest: smallest.file.size }
 }
 
-// A draft that was given up for being over the cap.
-data Abandoned { at_least: Int, source: Source }
-type Source = full_color(Filtering) | indexed(Recipe)
-data Recipe { palette: Int, step: Int }
+// A trial, with what it takes to make it again.
+data Attempt { source: Source, trial: Trial }
+type Source = full_color(Filtering) | palette(List<Color>)
+
+fn Attempt.draft(self) -> Draft? {
+  :written(file) = @trial.outcome else return none
+  Draft { file, error: @trial.error }
+}
+
+fn Attempt.fits(self, cap: Int) -> Bool { @trial.outcome is :written(file) and file.size <= cap }
 
 // Returns every draft that might be the best one to fit, or if none fits, the smallest one.
 fn contenders(
@@ -50,57 +55,63 @@ fn contenders(
   // A sticker that fits in full color has no need to lose anything. Then only a palette with an
   // entry for each of its looks could do better, by being as exact and smaller.
   (exact, searched) = if seems_roomy(image, limits.cap) {
-    first = exact_trials(image, limits)
-    var fewest_colors = 0
-    for (_, trial) in first {
-      if trial.outcome is :written(file) and file.size <= limits.cap {
-        fewest_colors = looks.count_looks(image.pixels, backgrounds, encode.max_colors + 1)
-        if fewest_colors > encode.max_colors { return [Draft { file, error: 0 }] }
-      }
+    first = try_full_colors(image, limits.cap)
+    fewest_colors = if first.any(attempt => attempt.fits(limits.cap)) {
+      looks.count_looks(image.pixels, backgrounds, encode.max_colors + 1)
+    } else {
+      0
     }
 
+    if fewest_colors > encode.max_colors { return drafts_of(first) }
     (first, search_palettes(image, fewest_colors, limits, backgrounds, cores))
   } else {
     parallel.both_complete(
-      () => exact_trials(image, limits),
+      () => try_full_colors(image, limits.cap),
       () => search_palettes(image, 0, limits, backgrounds, cores),
     )
   }
 
-  Searched { census, palettes, bisections } = take searched
-  canvas = Canvas { image, backgrounds, census }
-  var found = List<Draft>(), abandoned = List<Abandoned>()
-  for number, bisection in bisections {
-    for trial in bisection.path {
-      sort_out(
-        trial,
-        :indexed(Recipe { palette: number, step: trial.step }),
-        edit found,
-        edit abandoned,
-      )
+  Searched { census, attempts } = take searched
+  all = attempts + exact
+  if all.any(attempt => attempt.fits(limits.cap)) { return drafts_of(all) }
+  drafts_of(finish_smallest(Canvas { image, backgrounds, census }, all, limits.max_error))
+}
+
+fn drafts_of(attempts: [Attempt]) -> List<Draft> { attempts.filter_map(attempt => attempt.draft()) }
+
+// Stops at the first file that fits.
+fn try_full_colors(image: Picture, cap: Int) -> List<Attempt> {
+  var attempts = List<Attempt>()
+  for filtering in Filtering.all {
+    trial = trials.try_full_color(image, filtering, cap)
+    attempts.push(Attempt { source: :full_color(filtering), trial })
+    if attempts.any(attempt => attempt.fits(cap)) { break }
+  }
+
+  attempts
+}
+
+// A refusal names the smallest size, so whatever might have that has to be finished after all.
+fn finish_smallest(canvas: Canvas, attempts: [Attempt], max_error: Level) -> List<Attempt> {
+  var finished = attempts.filter(attempt => attempt.trial.outcome is :written(_))
+  for attempt in attempts.sorted_by(attempt => attempt.trial.least_size()) {
+    :abandoned(at_least) = attempt.trial.outcome else continue
+    smallest = smallest_size(finished)
+    if smallest is some(size) and at_least >= size { break }
+    trial = match attempt.source {
+      :full_color(filtering) => trials.try_full_color(canvas.image, filtering, smallest)
+      :palette(colors) =>
+        trials.try_palette(canvas, colors, attempt.trial.step, max_error, _ => smallest)
     }
+
+    if trial.outcome is :written(_) { finished.push(Attempt { source: attempt.source, trial }) }
   }
 
-  for (filtering, trial) in exact {
-    sort_out(trial, :full_color(filtering), edit found, edit abandoned)
-  }
+  finished
+}
 
-  if found.any(draft => draft.file.size <= limits.cap) { return found }
-
-  // A refusal names the smallest size, so whatever might have that has to be finished after all.
-  for unfinished in abandoned.sorted_by(draft => draft.at_least) {
-    smallest = found.map(draft => draft.file.size).min()
-    if smallest is some(size) and unfinished.at_least >= size { break }
-    trial = match unfinished.source {
-      :indexed(recipe) =>
-        try_step(canvas, palettes[recipe.palette], recipe.step, limits.max_error, _ => smallest)
-      :full_color(filtering) => exact_trial(image, filtering, smallest)
-    }
-
-    if trial.outcome is :written(file) { found.push(Draft { file, error: trial.error }) }
-  }
-
-  found
+fn smallest_size(finished: [Attempt]) -> Int? {
+  finished.map(attempt => attempt.trial.least_size()).min()
 }
 
 // Full color takes about a byte for each pixel that's unlike those before and above it. A wrong
@@ -117,7 +128,7 @@ fn seems_roomy(image: Picture, cap: Int) -> Bool {
   cap >= unlike
 }
 
-data Searched { census: Census, palettes: List<List<Color>>, bisections: List<Bisection> }
+data Searched { census: Census, attempts: List<Attempt> }
 
 fn search_palettes(
   image: Picture,
@@ -130,59 +141,36 @@ fn search_palettes(
   palettes = palette.palettes(canvas.census.swatches, palette_sizes, backgrounds)
     .filter(colors => colors.size >= fewest_colors)
 
-  bisections = bisect(canvas, palettes, limits, cores)
-  Searched { census: take canvas.census, palettes, bisections }
-}
-
-fn sort_out(
-  trial: Trial,
-  source: Source,
-  edit found: List<Draft>,
-  edit abandoned: List<Abandoned>,
-) {
-  match trial.outcome {
-    :too_rough => {}
-    :written(file) => found.push(Draft { file, error: trial.error })
-    :abandoned(at_least) => abandoned.push(Abandoned { at_least, source })
-  }
-}
-
-// Stops at the first full-color file that fits.
-fn exact_trials(image: Picture, limits: Limits) -> List<(Filtering, Trial)> {
-  var trials = List<(Filtering, Trial)>()
-  for filtering in Filtering.all {
-    trial = exact_trial(image, filtering, limits.cap)
-    fits = not trial.is_too_large(limits)
-    trials.push((filtering, trial))
-    if fits { break }
+  var attempts = List<Attempt>()
+  for number, path in bisect(canvas, palettes, limits, cores) {
+    attempts.append(attempts_along(path, palettes[number]))
   }
 
-  trials
+  Searched { census: take canvas.census, attempts }
 }
 
-fn exact_trial(image: Picture, filtering: Filtering, limit: Int?) -> Trial {
-  file = encode.encode_full_color(image, filtering, limit) catch TooLarge { at_least } {
-    return Trial { step: 0, error: 0, outcome: :abandoned(at_least) }
-  }
-
-  Trial { step: 0, error: 0, outcome: :written(file) }
+fn attempts_along(path: [Trial], colors: [Color]) -> List<Attempt> {
+  path.map(trial => Attempt { source: :palette(colors), trial })
 }
 
-// Takes all of the palettes' bisections forward together.
-fn bisect(canvas: Canvas, palettes: [List<Color>], limits: Limits, cores: Size) -> List<Bisection> {
+data Recipe { palette: Int, step: Int }
+
+// Takes all of the palettes' bisections forward together, and returns their paths.
+fn bisect(
+  canvas: Canvas,
+  palettes: [List<Color>],
+  limits: Limits,
+  cores: Size,
+) -> List<List<Trial>> {
   var bisections = List.filled(palettes.size, Bisection())
   loop {
     recipes = next_recipes(bisections, cores, limits)
-    if recipes.is_empty() { return bisections }
-    trials = parallel.map(recipes, recipe => {
-      try_step(canvas, palettes[recipe.palette], recipe.step, limits.max_error, error => {
-        // One that's near the error limit may be the smallest, which a refusal would need.
-        is_far_from_limit = recipe.step == 0 or error.units < limits.max_error.units / 8 * 7
-        if is_far_from_limit { limits.cap } else { none }
-      })
-    })
-
-    for i, trial in take trials { bisections[recipes[i].palette].add(trial, limits) }
+    if recipes.is_empty() { return bisections.map(bisection => bisection.path) }
+    made = parallel.map(
+      recipes,
+      recipe => trials.try_step(canvas, palettes[recipe.palette], recipe.step, limits),
+    )
+    for i, trial in take made { bisections[recipes[i].palette].add(trial, limits) }
   }
 }
 
@@ -206,22 +194,4 @@ fn next_recipes(bisections: [Bisection], at_once: Size, limits: Limits) -> List<
   }
 
   recipes
-}
-
-// `limit_for` gives the size past which a draft with that error isn't worth finishing.
-fn try_step(
-  canvas: Canvas,
-  colors: [Color],
-  step: Int,
-  max_error: Level,
-  limit_for: fn(Level) -> Int?,
-) -> Trial {
-  indexed = drafts.quantize(canvas, colors, bit_price(step))
-  error = drafts.error_of(canvas, indexed)
-  if error > max_error { return Trial { step, error, outcome: :too_rough } }
-  file = encode.encode_indexed(indexed, limit_for(error)) catch TooLarge { at_least } {
-    return Trial { step, error, outcome: :abandoned(at_least) }
-  }
-
-  Trial { step, error, outcome: :written(file) }
 }

@@ -1,14 +1,16 @@
 import random
+import ./drafts
 import ./looks { usual_backgrounds }
 import ./picture { rgba }
 import ./png/decode { decode }
 import ./samples { Paint, SmallSide, badge, painted }
+import ./trials { bit_price }
 
 fn best(image: Picture, cap: Int, max_error: Level, cores: Size = 4) -> Draft {
   best_draft(image, Limits { cap, max_error }, usual_backgrounds, cores)
 }
 
-fn smallest_size(image: Picture, cap: Int, max_error: Level) -> Int {
+fn refused_size(image: Picture, cap: Int, max_error: Level) -> Int {
   _ = best(image, cap, max_error) catch refusal { return refusal.smallest }
   panic("it wasn't refused")
 }
@@ -21,7 +23,7 @@ test "a larger cap is spent on less error" {
 }
 
 test "a looser error limit reaches a smaller size" {
-  expect smallest_size(badge(32), 0, 12) < smallest_size(badge(32), 0, 6)
+  expect refused_size(badge(32), 0, 12) < refused_size(badge(32), 0, 6)
 }
 
 test "the size that a refusal names is the lowest cap that's accepted" (
@@ -32,8 +34,8 @@ test "the size that a refusal names is the lowest cap that's accepted" (
 ) {
   image = painted(min(width, 6), min(height, 4), paints)
   limit = Level.units(Int(max_error) * 20)
-  smallest = smallest_size(image, 0, limit)
-  expect smallest_size(image, smallest - 1, limit) == smallest
+  smallest = refused_size(image, 0, limit)
+  expect refused_size(image, smallest - 1, limit) == smallest
   expect best(image, smallest, limit).file.size <= smallest
 }
 
@@ -53,7 +55,7 @@ test "flat art that only fits without filters loses nothing" {
   cap = encode.encode_full_color(image, :unfiltered).size
   expect cap < encode.encode_full_color(image, :filtered).size
   expect decode(best(image, cap, 50).file) == image
-  expect smallest_size(image, cap - 1, 0) == cap
+  expect refused_size(image, cap - 1, 0) == cap
 }
 
 // The plain search, which finishes every draft of every palette. It gives the best draft that fits,
@@ -98,7 +100,7 @@ fn plain_search(image: Picture, limits: Limits) -> (Draft?, Int) {
 fn expect_plain_answer(image: Picture, cap: Int, max_error: Level) {
   match plain_search(image, Limits { cap, max_error }) {
     (some(draft), _) => expect best(image, cap, max_error) == draft
-    (none, smallest) => expect smallest_size(image, cap, max_error) == smallest
+    (none, smallest) => expect refused_size(image, cap, max_error) == smallest
   }
 }
 

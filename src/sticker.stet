@@ -1,11 +1,11 @@
 // Fits a sticker, and keeps the promises that are made to the artist.
 
-import ./bisection { Limits }
 import ./looks { Backgrounds, Errors, Rgb }
 import ./picture { Color, Picture, clear }
 import ./png/decode { decode }
 import ./png/encode
 import ./search { Refused }
+import ./trials { Limits }
 
 // `picture` is what a reader gets from `file`.
 pub type Sticker {
