@@ -63,6 +63,7 @@ that no sticker gets past those checks. If one failed, the command would stop an
   the sticker. The scripts in test/ check these with a separate reader, which needs Python 3.
 - That each row's path is as cheap as a plain search's.
 - That the fast code gives the same bytes as the plain versions, and on any number of cores.
-- That a sticker is accepted exactly when the cap is at least the size that a refusal names. That's
-  the smallest that this search finds, and not the smallest possible.
+- That a sticker is accepted exactly when the cap is at least the size that a refusal names, and that
+  with that cap it gets a file of just that size. It's the smallest of the drafts that were made,
+  and not the smallest possible. A larger cap tries other prices, and could come upon a smaller file.
 - That the right bytes go to the right names, and that the original is never replaced.

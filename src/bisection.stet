@@ -19,7 +19,20 @@ pub type Bisection {
 
 pub fn Bisection.new() -> Bisection { Bisection {} }
 
+// What's left of a bisection that came to this step, if the draft there met both limits.
+pub fn Bisection.below(step: Int) -> Bisection {
+  var low = 0, high = price_steps
+  while low < high and step_between(low, high) != step {
+    middle = step_between(low, high)
+    if middle < step { low = middle + 1 } else { high = middle }
+  }
+
+  Bisection { low, high: step }
+}
+
 pub fn Bisection.is_done(self) -> Bool { @low >= @high }
+
+pub fn Bisection.next_step(self) -> Int { step_between(@low, @high) }
 
 // Step 0 goes first, since it often settles the matter: it fits, or even it has too much error.
 fn step_between(low: Int, high: Int) -> Int {
@@ -29,7 +42,7 @@ fn step_between(low: Int, high: Int) -> Int {
 pub fn Bisection.add(edit self, take trial: Trial, limits: Limits) {
   @ahead.push(trial)
   while not @is_done() {
-    at = @ahead.find_where(made => made.step == step_between(@low, @high)) else return
+    at = @ahead.find_where(made => made.step == @next_step()) else return
     next = @ahead.remove(at)
     if next.is_too_large(limits) { @low = next.step + 1 } else { @high = next.step }
     @path.push(next)

@@ -29,3 +29,14 @@ test "guessing ahead never changes the path" (outcomes: [u8; 16], at_once: u8) {
 
 expect path_for([3; 16], 4).map(trial => trial.step) == [0, 128, 192, 224, 240, 248, 252, 254, 255]
 expect path_for([1; 16], 4).map(trial => trial.step) == [0]
+
+test "a bisection can be taken up again below any step that fits" {
+  step = each(0..price_steps)
+  var whole = Bisection()
+  while not whole.is_done() and whole.path.last()?.step != step {
+    outcome: Outcome = if whole.next_step() < step { :abandoned(101) } else { :written([]) }
+    whole.add(Trial { step: whole.next_step(), error: 0, outcome }, limits)
+  }
+
+  expect Bisection.below(step) == Bisection { low: whole.low, high: whole.high }
+}

@@ -74,7 +74,9 @@ fn contenders(
   Searched { census, attempts } = take searched
   all = attempts + exact
   if all.any(attempt => attempt.fits(limits.cap)) { return drafts_of(all) }
-  drafts_of(finish_smallest(Canvas { image, backgrounds, census }, all, limits.max_error))
+  canvas = Canvas { image, backgrounds, census }
+  finished = finish_smallest(canvas, all, limits.max_error)
+  drafts_of(finished + below_smallest(canvas, finished, limits.max_error))
 }
 
 fn drafts_of(attempts: [Attempt]) -> List<Draft> { attempts.filter_map(attempt => attempt.draft()) }
@@ -108,6 +110,26 @@ fn finish_smallest(canvas: Canvas, attempts: [Attempt], max_error: Level) -> Lis
   }
 
   finished
+}
+
+// If the cap were the smallest size so far, that draft would fit, and its bisection would go on to
+// lower prices. Now and then one of those gives a smaller file, so they're tried before refusing.
+fn below_smallest(canvas: Canvas, finished: [Attempt], max_error: Level) -> List<Attempt> {
+  cap = smallest_size(finished) else return []
+  limits = Limits { cap, max_error }
+  var more = List<Attempt>()
+  for attempt in finished {
+    :palette(colors) = attempt.source else continue
+    if not attempt.fits(cap) { continue }
+    var rest = Bisection.below(attempt.trial.step)
+    while not rest.is_done() {
+      rest.add(trials.try_step(canvas, colors, rest.next_step(), limits), limits)
+    }
+
+    more.append(attempts_along(rest.path, colors))
+  }
+
+  more
 }
 
 fn smallest_size(finished: [Attempt]) -> Int? {

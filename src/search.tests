@@ -36,7 +36,7 @@ test "the size that a refusal names is the lowest cap that's accepted" (
   limit = Level.units(Int(max_error) * 20)
   smallest = refused_size(image, 0, limit)
   expect refused_size(image, smallest - 1, limit) == smallest
-  expect best(image, smallest, limit).file.size <= smallest
+  expect best(image, smallest, limit).file.size == smallest
 }
 
 test "a picture that fits in full color loses nothing, whatever error is allowed" {
@@ -58,9 +58,9 @@ test "flat art that only fits without filters loses nothing" {
   expect refused_size(image, cap - 1, 0) == cap
 }
 
-// The plain search, which finishes every draft of every palette. It gives the best draft that fits,
-// if there is one, and the smallest size within the error limit.
-fn plain_search(image: Picture, limits: Limits) -> (Draft?, Int) {
+// The plain search, which finishes every draft of every palette. It gives those that are within the
+// error limit.
+fn plain_drafts(image: Picture, limits: Limits) -> List<Draft> {
   canvas = Canvas(image, usual_backgrounds)
   var tried = List<Draft>()
   for colors in palette.palettes(
@@ -91,10 +91,20 @@ fn plain_search(image: Picture, limits: Limits) -> (Draft?, Int) {
     if fits { break }
   }
 
-  tried.retain(draft => draft.error <= limits.max_error)
-  smallest = tried.map(draft => draft.file.size).min() else never
-  tried.retain(draft => draft.file.size <= limits.cap)
-  (tried.min_by(draft => (draft.error, draft.file.size)), smallest)
+  tried.filter(draft => draft.error <= limits.max_error)
+}
+
+fn least_size(tried: [Draft]) -> Int { tried.map(draft => draft.file.size).min() else never }
+
+// Gives the best draft that fits, if there is one, and the smallest size within the error limit.
+fn plain_search(image: Picture, limits: Limits) -> (Draft?, Int) {
+  var tried = plain_drafts(image, limits)
+  if least_size(tried) > limits.cap {
+    tried.append(plain_drafts(image, Limits { ..limits, cap: least_size(tried) }))
+  }
+
+  fitting = tried.filter(draft => draft.file.size <= limits.cap)
+  (fitting.min_by(draft => (draft.error, draft.file.size)), least_size(tried))
 }
 
 fn expect_plain_answer(image: Picture, cap: Int, max_error: Level) {
@@ -119,4 +129,11 @@ test "any picture gets the plain search's answer" (
 
 test "the number of cores doesn't change the answer" {
   expect best(badge(20), 400, 12, each(2, 4, 64)) == best(badge(20), 400, 12, 1)
+}
+
+test "a cap isn't refused when a slightly larger one would give a file that meets it" {
+  expect least_size(plain_drafts(badge(14), Limits { cap: 0, max_error: 30 })) == 131
+  expect best(badge(14), 127, 30).file.size == 127
+  expect_plain_answer(badge(14), each(130, 131), 30)
+  expect refused_size(badge(14), 126, 30) == 127
 }

@@ -89,6 +89,22 @@ for ending in ("png", "on-light.png", "on-dark.png"):
 shutil.copy(os.path.join(os.path.dirname(__file__), "../samples/flat360.png"), ".")
 check_fitted("flat360", "out", 12_000, 0)
 
+# Its smallest file isn't at the highest price that's within the limit. It was once refused at 3,465
+# bytes, though a cap of 3,470 gave it 3,462.
+check_fitted("flat360", "out", 3465, 4)
+smallest = smallest_size("flat360", 0, 4)
+for cap in (smallest, smallest + 8, smallest + 100):
+    check_fitted("flat360", "out", cap, 4)
+    assert smallest <= os.path.getsize("out/flat360.png")
+
+# Only a picture of several blocks has drafts given up early, and which ones depends on the cap.
+plain_png.write("large.png", artwork.patches(640, 500, 1, 24))
+for limit in (0, 4, 255):
+    smallest = smallest_size("large", 0, limit)
+    assert smallest_size("large", smallest - 1, limit) == smallest
+    assert fit("large", "out", smallest, limit).returncode == 0
+    assert os.path.getsize("out/large.png") == smallest
+
 # The slowest kind of picture, and rows that are too long for DEFLATE to see the one above.
 plain_png.write("static.png", artwork.static(512, 512))
 check_fitted("static", "out", 200_000, 40)
