@@ -1,6 +1,7 @@
 // How a picture looks on the chat's backgrounds, and how far one picture looks from another.
 
 import cpu/simd512
+import ./formula
 import ./picture { Color, Opacity, clear, rgba }
 
 pub data Rgb { red: u8, green: u8, blue: u8 }
@@ -21,6 +22,9 @@ pub type Level = Decimal(2)
 
 // Blends the sRGB values themselves, as phones and browsers do.
 pub inline fn shown_on(color: Color, background: Rgb) -> Rgb {
+  claim result.red == formula.shown(color.red, background.red, color.alpha)
+  claim result.green == formula.shown(color.green, background.green, color.alpha)
+  claim result.blue == formula.shown(color.blue, background.blue, color.alpha)
   claim if color.alpha == 0 { result == background }
   claim if color.alpha == 255 {
     result == Rgb { red: color.red, green: color.green, blue: color.blue }
@@ -102,6 +106,8 @@ fn squared_gap(a: u8, b: u8) -> u16 {
 
 // A pixel is judged on whichever background makes it look worse.
 pub inline fn squared_error(wanted: Color, got: Color, backgrounds: Backgrounds) -> SquaredError {
+  claim result == formula.pixel_error(wanted, got, backgrounds)
+
   max(
     squared_error_on(backgrounds.light, wanted, got),
     squared_error_on(backgrounds.dark, wanted, got),
@@ -115,12 +121,19 @@ pub data Errors { average: Level, worst: Level }
 pub fn errors(original: [Color], changed: [Color], backgrounds: Backgrounds) -> Errors {
   require original.size == changed.size
 
+  claim formula.is_average(result.average, original, changed, backgrounds)
+
   var sums = ErrorSums {}
   for start in 0..original.size by batch_size {
+    invariant sums.total == formula.total(original, changed, backgrounds, min(start, original.size))
+    invariant sums.visible == formula.visible(original[..min(start, original.size)])
+
     end = min(start + batch_size, original.size)
     sums.add(original[start..end], changed[start..end], backgrounds)
   }
 
+  prove sums.total == formula.total(original, changed, backgrounds, original.size)
+  prove sums.visible == formula.visible(original)
   sums.errors()
 }
 
@@ -137,9 +150,15 @@ pub simd fn ErrorSums.add(
 ) {
   require original.size == changed.size, original.size <= batch_size
 
+  claim @total == old @total + formula.total(original, changed, backgrounds, original.size)
+  claim @visible == old @visible + formula.visible(original)
+
   simd512.enable()
   var total = u32(0), worst = u32(0), visible = u32(0)
   for i, wanted in original {
+    invariant total == formula.total(original, changed, backgrounds, i)
+    invariant visible == formula.visible(original[..i])
+
     error = if wanted.alpha == 0 { 0 } else { squared_error(wanted, changed[i], backgrounds) }
     total += error
     worst = max(worst, error)
@@ -152,23 +171,18 @@ pub simd fn ErrorSums.add(
 }
 
 pub fn ErrorSums.errors(self) -> Errors {
+  claim formula.is_root(result.average, @total, max(@visible, 1))
+
   Errors { average: level_of(@total, max(@visible, 1)), worst: level_of(@worst, 1) }
 }
 
 fn level_of(total: i128, pixels: Size) -> Level {
   require pixels > 0, 0 <= total <= i128(pixels) * total_weight * 255 * 255
 
-  // It's the smallest level that the true one doesn't exceed.
-  claim result.units >= 0 and covers(result.units, total, pixels)
-  claim result.units == 0 or not covers(result.units - 1, total, pixels)
+  claim formula.is_root(result, total, pixels)
 
   divisor = i128(pixels) * total_weight
   square = Int((total * 100 * 100 + divisor - 1) / divisor)
   root = square.isqrt()
   Level.units(if root * root < square { root + 1 } else { root })
-}
-
-// Whether the root mean square of this many pixels' errors is at most `hundredths` / 100.
-spec fn covers(hundredths: Int, total: Int, pixels: Int) -> Bool {
-  total * 100 * 100 <= hundredths * hundredths * total_weight * pixels
 }

@@ -51,6 +51,8 @@ def check_fitted(name, folder, cap, limit):
     error = math.sqrt(sum(errors) / len(errors))
     reported = float(re.search(r"error ([\d.]+)", run.stdout)[1])
     assert reported - 0.01 < error <= reported <= limit
+    worst = float(re.search(r"worst pixel ([\d.]+)", run.stdout)[1])
+    assert worst - 0.01 < math.sqrt(max(errors)) <= worst
     for side, background in BACKGROUNDS.items():
         assert pixels(f"{folder}/{name}.on-{side}.png") == [(*shown(p, background), 255) for p in fitted]
 
