@@ -1,31 +1,54 @@
 // Makes one version of a sticker, from a starting palette and a price for each bit.
 
 import ./canvas { Canvas }
+import ./formula
 import ./looks { ErrorSums, Level }
 import ./nearest
-import ./picture { Color, clear }
+import ./picture { Color, clear, keeps_clear_and_solid, keeps_opacities }
 import ./png/encode { Indexed }
 import ./rows { Choice, Prices, Usage }
 import ./tallies
 
 const rounds = 3
 
-// Gives `looks.errors`' average, with no need for the whole picture in color.
-pub simd fn error_of(canvas: Canvas, indexed: Indexed) -> Level {
+// Gives `looks.errors`' average, with no need for the whole picture in color. It's none if a clear
+// or a solid pixel was lost, which no error limit allows.
+pub simd fn error_of(canvas: Canvas, indexed: Indexed) -> Level? {
+  require indexed.indexes.size == canvas.image.pixels.size
+
+  spec wanted = canvas.image.pixels
+  spec got = indexed.pixels()
+  claim (result is not none) == keeps_clear_and_solid(wanted, got)
+  claim if result is some(error) { formula.is_average(error, wanted, got, canvas.backgrounds) }
+
   var palette = [clear; 256], colors = [clear; looks.batch_size], sums = ErrorSums {}
   palette[..indexed.palette.size].copy_from(indexed.palette)
   for start in 0..indexed.indexes.size by looks.batch_size {
+    spec done = min(start, wanted.size)
+
+    invariant keeps_clear_and_solid(wanted[..done], got[..done])
+    invariant sums.total == formula.total(wanted, got, canvas.backgrounds, done)
+    invariant sums.visible == formula.visible(wanted[..done])
+
     indexes = indexed.indexes[start..].first_items(looks.batch_size)
     original = canvas.image.pixels[start..start + indexes.size]
-    if is_clear(original) { continue }
     for i, index in indexes { colors[i] = palette[index] }
+    prove colors[..indexes.size] == got[start..start + indexes.size]
+    if not keeps_opacities(original, colors[..indexes.size]) { return none }
+    if is_clear(original) { continue }
     sums.add(original, colors[..indexes.size], canvas.backgrounds)
   }
 
+  prove sums.total == formula.total(wanted, got, canvas.backgrounds, wanted.size)
+  prove sums.visible == formula.visible(wanted)
   sums.errors().average
 }
 
 inline fn is_clear(pixels: [Color]) -> Bool {
+  claim if result {
+    every color in pixels { color.alpha == 0 }
+  }
+
   var bits = u32(0)
   for color in pixels { bits |= color.packed() }
   bits >> 24 == 0

@@ -1,7 +1,8 @@
-import ./looks { usual_backgrounds }
+import ./looks { Backgrounds, usual_backgrounds }
 import ./picture { Picture, rgba }
-import ./samples { Paint, SmallSide, badge, painted }
+import ./samples { Paint, SmallSide, badge, painted, patchwork }
 import ./palette
+import ./trials
 
 fn quantized(image: Picture, palette_size: Size, bit_price: F64) -> Indexed {
   canvas = Canvas(image, usual_backgrounds)
@@ -16,7 +17,7 @@ test "a higher price for bits gives a smaller file with more error" {
   image = badge(40)
   made = [0.0, 100.0, 3000.0].map(price => quantized(image, 64, price))
   sizes = made.map(indexed => encode.encode_indexed(indexed).size)
-  errors = made.map(indexed => error_of(Canvas(image, usual_backgrounds), indexed))
+  errors = made.map(indexed => error_of(Canvas(image, usual_backgrounds), indexed) else never)
   expect sizes[0] > sizes[1] > sizes[2]
   expect errors[0] < errors[1] < errors[2]
 }
@@ -42,4 +43,33 @@ test "clear and solid pixels stay so at any price" (
       expect indexed.palette[indexed.indexes[i]].alpha == color.alpha
     }
   }
+}
+
+// The search passes over a draft that fails this, so only a test would notice one.
+test "no draft loses a clear or a solid pixel" (
+  seed: u32,
+  step: u8,
+  size: u8,
+  backgrounds: Backgrounds,
+) {
+  image = patchwork(1 + seed % 70, 1 + seed / 70 % 8, seed)
+  canvas = Canvas(image, backgrounds)
+  start = palette.palettes(canvas.census.swatches, [min(4 + Int(size), 256)], backgrounds)[0]
+  expect error_of(canvas, quantize(canvas, start, trials.bit_price(step))) is not none
+}
+
+test "a draft that loses one has no error to give, even among clear pixels" {
+  (before, after) = each((0, 1), (255, 254))
+  around = rgba(0, 0, 0, u8(before))
+  image = Picture { width: 300, height: 1, pixels: List.filled(300, around) }
+  var indexed = Indexed {
+    width: 300,
+    height: 1,
+    palette: [around, rgba(0, 0, 0, u8(after))],
+    indexes: List.filled(300, u8(0)),
+  }
+
+  expect error_of(Canvas(image, usual_backgrounds), indexed) == 0
+  indexed.indexes[each(0, 299)] = 1
+  expect error_of(Canvas(image, usual_backgrounds), indexed) is none
 }

@@ -31,3 +31,26 @@ pub fn Color.opacity(self) -> Opacity {
 
 // Whether a pixel of the first kind may be drawn with a color of the second.
 pub fn Opacity.may_become(self, other: Opacity) -> Bool { self == :translucent or self == other }
+
+// Whether every clear pixel is still clear, and every solid one still solid.
+pub spec fn keeps_clear_and_solid(original: [Color], changed: [Color]) -> Bool {
+  changed.size == original.size and every i, color in original {
+    if color.alpha == 0 or color.alpha == 255 { changed[i].alpha == color.alpha }
+  }
+}
+
+pub inline fn keeps_opacities(original: [Color], changed: [Color]) -> Bool {
+  require original.size == changed.size
+
+  claim result == keeps_clear_and_solid(original, changed)
+
+  var lost = u32(0)
+  for i, color in original {
+    invariant (lost == 0) == keeps_clear_and_solid(original[..i], changed[..i])
+
+    alpha = color.packed() >> 24
+    lost |= if (alpha == 0) | (alpha == 255) { alpha ^ (changed[i].packed() >> 24) } else { 0 }
+  }
+
+  lost == 0
+}

@@ -16,8 +16,8 @@ pub fn bit_price(step: Int) -> F64 {
   if step == 0 { 0.0 } else { (F64(step) / 12.0 - 3.0).exp2() }
 }
 
-// A draft that's over the error limit is never compressed. One that's `abandoned` is known to have
-// at least that many bytes, which is over the cap.
+// A draft that's over the error limit, or has lost a clear or a solid pixel, is never compressed.
+// One that's `abandoned` is known to have at least that many bytes, which is over the cap.
 pub type Outcome = too_rough | written(List<u8>) | abandoned(Int)
 
 pub data Trial { step: Int, error: Level, outcome: Outcome }
@@ -66,6 +66,7 @@ pub fn try_palette(
 ) -> Trial {
   indexed = drafts.quantize(canvas, colors, bit_price(step))
   error = drafts.error_of(canvas, indexed)
+    else return Trial { step, error: 255, outcome: :too_rough }
   if error > max_error { return Trial { step, error, outcome: :too_rough } }
   file = encode.encode_indexed(indexed, limit_for(error)) catch TooLarge { at_least } {
     return Trial { step, error, outcome: :abandoned(at_least) }

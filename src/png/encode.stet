@@ -4,7 +4,7 @@ import crc
 import ./chunks { Depth }
 import ./filters
 import ./format { ColorType, Filter }
-import /src/picture { Color, Picture, Side }
+import /src/picture { Color, Picture, Side, clear }
 import /src/zlib/deflate { TooLarge, deflate, deflate_within }
 
 pub const max_colors = 256
@@ -12,6 +12,10 @@ pub const max_colors = 256
 // A picture whose pixels are positions in a palette.
 pub data Indexed { width: Side, height: Side, palette: List<Color>, indexes: List<u8> }
   where indexes.size == width * height and 1 <= palette.size <= max_colors
+
+pub spec fn Indexed.pixels(self) -> [Color] {
+  @indexes.map(index => @palette.get(index) else clear)
+}
 
 // Solid colors should come last in the palette, since those at its end need no alpha in the file.
 // This may give up on a file that would be over `limit` bytes, or it may finish it.

@@ -1,6 +1,6 @@
 import ./chunks
 import ./decode { decode }
-import /src/picture { clear, rgba }
+import /src/picture { rgba }
 import /src/samples { Paint, SmallSide, painted }
 
 test "a full-color file reads back" (width: SmallSide, height: SmallSide, paints: List<Paint>) {
