@@ -12,7 +12,7 @@ import ./looks { Backgrounds, Level, Rgb, usual_backgrounds }
 import ./picture { Picture }
 import ./png/chunks
 import ./png/decode { decode }
-import ./sticker { Sticker }
+import ./sticker { Refused, Sticker }
 import ./trials { Limits }
 
 // Nothing is written unless a sticker has been fitted.
@@ -73,7 +73,7 @@ fn run(options: Options) {
   }
 
   fitted = sticker.fit(original, limits, backgrounds, cores.count()) catch refusal {
-    fail Failure.refused("{options.sticker} is refused: {refusal_text(refusal.smallest, limits)}")
+    fail Failure.refused("{options.sticker} is refused: {refusal_text(refusal, limits)}")
   }
 
   outputs = outputs_for(stem_of("{options.sticker}"), fitted, backgrounds)
@@ -97,7 +97,8 @@ fn read_picture(source: Path, name: Str) -> Picture {
   image
 }
 
-fn refusal_text(smallest: Int, limits: Limits) -> Text {
+fn refusal_text(refusal: Refused, limits: Limits) -> Text {
+  smallest = refusal.smallest.file.size
   "the smallest size reached within the error limit of {limits.max_error} is "
     + "{smallest.with_commas()} bytes, and the cap is {limits.cap.with_commas()}"
 }

@@ -39,6 +39,12 @@ pub spec fn keeps_clear_and_solid(original: [Color], changed: [Color]) -> Bool {
   }
 }
 
+pub spec fn is_same_shape(original: Picture, changed: Picture) -> Bool {
+  changed.width == original.width
+    and changed.height == original.height
+    and keeps_clear_and_solid(original.pixels, changed.pixels)
+}
+
 pub inline fn keeps_opacities(original: [Color], changed: [Color]) -> Bool {
   require original.size == changed.size
 

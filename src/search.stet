@@ -11,8 +11,8 @@ import ./trials { Limits, Trial }
 
 pub data Draft { file: List<u8>, error: Level }
 
-// `smallest` is the size of the smallest draft that was within the error limit.
-pub data Refused { smallest: Int }
+// `smallest` is the smallest draft that was within the error limit.
+pub data Refused { smallest: Draft }
 
 // A large palette sheds entries as bits get dearer, but starting smaller often does better still.
 const palette_sizes: [Size; 6] = [4, 16, 32, 64, 128, 256]
@@ -24,14 +24,32 @@ pub fn best_draft(image: Picture, limits: Limits, backgrounds: Backgrounds, core
     result.file.size <= limits.cap and result.error <= limits.max_error
   }
 
-  claim if fails Refused(refusal) { refusal.smallest > limits.cap }
+  claim if fails Refused(refusal) {
+    refusal.smallest.file.size > limits.cap and refusal.smallest.error <= limits.max_error
+  }
 
-  tried = contenders(image, limits, backgrounds, cores)
+  best_of(contenders(image, limits, backgrounds, cores), limits)
+}
+
+fn best_of(tried: [Draft], limits: Limits) -> Draft fails Refused {
+  spec good = tried.filter(draft => draft.error <= limits.max_error)
+  claim succeeds == good.any(draft => draft.file.size <= limits.cap)
+  claim if succeeds {
+    good.has(result)
+      and result.file.size <= limits.cap
+      and every draft in good { draft.file.size > limits.cap or result.error <= draft.error }
+  }
+
+  claim if fails Refused(refusal) {
+    good.has(refusal.smallest)
+      and every draft in good { refusal.smallest.file.size <= draft.file.size }
+  }
+
   good_enough = tried.filter(draft => draft.error <= limits.max_error)
   fitting = good_enough.filter(draft => draft.file.size <= limits.cap)
   if fitting.min_by(draft => (draft.error, draft.file.size)) is some(best) { return best }
   smallest = good_enough.min_by(draft => draft.file.size) else panic("full color has no error")
-  fail Refused { smallest: smallest.file.size }
+  fail Refused { smallest }
 }
 
 // A trial, with what it takes to make it again.

@@ -11,7 +11,7 @@ fn best(image: Picture, cap: Int, max_error: Level, cores: Size = 4) -> Draft {
 }
 
 fn refused_size(image: Picture, cap: Int, max_error: Level) -> Int {
-  _ = best(image, cap, max_error) catch refusal { return refusal.smallest }
+  _ = best(image, cap, max_error) catch refusal { return refusal.smallest.file.size }
   panic("it wasn't refused")
 }
 

@@ -1,10 +1,11 @@
 // Fits a sticker, and keeps the promises that are made to the artist.
 
-import ./looks { Backgrounds, Errors, Rgb }
-import ./picture { Color, Picture, clear }
+import ./formula
+import ./looks { Backgrounds, Errors, Level, Rgb }
+import ./picture { Color, Picture, clear, is_same_shape, keeps_opacities }
 import ./png/decode { decode }
 import ./png/encode
-import ./search { Refused }
+import ./search { Draft }
 import ./trials { Limits }
 
 // `picture` is what a reader gets from `file`.
@@ -14,6 +15,9 @@ pub type Sticker {
   pub readonly errors: Errors,
 }
 
+// `smallest` meets all but the cap. It's the smallest such sticker that the search made.
+pub data Refused { smallest: Sticker }
+
 // `cores` is how many to keep busy.
 pub fn fit(
   take original: Picture,
@@ -22,28 +26,40 @@ pub fn fit(
   cores: Size = 1,
 ) -> Sticker fails Refused {
   claim if succeeds {
-    result.file.size <= limits.cap and decode(result.file) == result.picture
+    result.file.size <= limits.cap and result.is_true_to(original, limits.max_error, backgrounds)
   }
 
-  claim if succeeds { is_same_shape(original, result.picture) }
   claim if succeeds {
-    result.errors.average <= limits.max_error
-      and result.errors
-        == looks.errors(without_hidden_colors(original).pixels, result.picture.pixels, backgrounds)
+    result.errors
+      == looks.errors(without_hidden_colors(original).pixels, result.picture.pixels, backgrounds)
   }
 
-  claim if fails Refused(refusal) { refusal.smallest > limits.cap }
+  claim if fails Refused(refusal) {
+    refusal.smallest.file.size > limits.cap
+      and refusal.smallest.is_true_to(original, limits.max_error, backgrounds)
+  }
 
-  fit_visible(without_hidden_colors(original), limits, backgrounds, cores)
+  image = without_hidden_colors(original)
+  best = search.best_draft(image, limits, backgrounds, cores) catch search.Refused { smallest } {
+    fail Refused { smallest: read_back(smallest, image, limits.max_error, backgrounds) }
+  }
+
+  read_back(best, image, limits.max_error, backgrounds)
 }
 
-// Whether the size is the same, every clear pixel is still clear, and every solid one still solid.
-spec fn is_same_shape(original: Picture, fitted: Picture) -> Bool {
-  fitted.width == original.width
-    and fitted.height == original.height
-    and every i, color in original.pixels {
-      if color.alpha == 0 or color.alpha == 255 { fitted.pixels[i].alpha == color.alpha }
-    }
+// Whether its file shows a picture of the original's size, with its clear and solid pixels, and
+// within the error limit.
+pub spec fn Sticker.is_true_to(
+  self,
+  original: Picture,
+  max_error: Level,
+  backgrounds: Backgrounds,
+) -> Bool {
+  decode(@file) returns shown
+    and shown == @picture
+    and is_same_shape(original, @picture)
+    and formula.is_average(@errors.average, original.pixels, @picture.pixels, backgrounds)
+    and @errors.average <= max_error
 }
 
 // Pictures that differ only under their clear pixels get the same sticker, or the same refusal.
@@ -73,6 +89,9 @@ fn outcome(original: Picture, limits: Limits, backgrounds: Backgrounds, cores: S
 }
 
 fn without_hidden_colors(take image: Picture) -> Picture {
+  claim result.width == image.width, result.height == image.height
+  claim result.pixels == image.pixels.map(color => if color.alpha == 0 { clear } else { color })
+
   Picture { width, height, pixels } = take image
   var visible = take pixels
   for edit color in visible {
@@ -83,25 +102,29 @@ fn without_hidden_colors(take image: Picture) -> Picture {
 }
 
 // The search is trusted with nothing but the size: the file is read back and judged afresh.
-fn fit_visible(image: Picture, limits: Limits, backgrounds: Backgrounds, cores: Size) -> Sticker
-    fails Refused {
-  file = search.best_draft(image, limits, backgrounds, cores).file
+fn read_back(
+  take draft: Draft,
+  image: Picture,
+  max_error: Level,
+  backgrounds: Backgrounds,
+) -> Sticker {
+  claim result.file == draft.file and result.is_true_to(image, max_error, backgrounds)
+  claim result.errors == looks.errors(image.pixels, result.picture.pixels, backgrounds)
+
+  file = take draft.file
   fitted = decode(file) catch _ { panic("the fitted file can't be read back") }
   if not keeps_shape(image, fitted) { panic("the fitted sticker lost a clear or solid pixel") }
   errors = looks.errors(image.pixels, fitted.pixels, backgrounds)
-  if errors.average > limits.max_error { panic("the fitted sticker is over the error limit") }
+  if errors.average > max_error { panic("the fitted sticker is over the error limit") }
   Sticker { file, picture: fitted, errors }
 }
 
 fn keeps_shape(original: Picture, fitted: Picture) -> Bool {
   claim result == is_same_shape(original, fitted)
 
-  if fitted.width != original.width or fitted.height != original.height { return false }
-  for i, color in original.pixels {
-    if not color.opacity().may_become(fitted.pixels[i].opacity()) { return false }
-  }
-
-  true
+  fitted.width == original.width
+    and fitted.height == original.height
+    and keeps_opacities(original.pixels, fitted.pixels)
 }
 
 // Returns a PNG file of the sticker on this background.

@@ -1,4 +1,4 @@
-import ./looks { Level, usual_backgrounds }
+import ./looks { usual_backgrounds }
 import ./picture { rgba }
 import ./samples { Paint, SmallSide, badge, flatten, painted }
 
@@ -12,7 +12,7 @@ test "any picture is fitted at its smallest size, on any backgrounds" (
   limits = Limits { cap: 0, max_error: Level.units(Int(max_error) * 100) }
   :refused(Refused { smallest }) =
     outcome(image, limits, backgrounds, 1) else panic("no file is empty")
-  fitted = decode(fit(image, Limits { ..limits, cap: smallest }, backgrounds).file)
+  fitted = decode(fit(image, Limits { ..limits, cap: smallest.file.size }, backgrounds).file)
   for i, color in image.pixels {
     if color.alpha is 0 | 255 { expect fitted.pixels[i].alpha == color.alpha }
   }
