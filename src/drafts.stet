@@ -59,6 +59,9 @@ inline fn is_clear(pixels: [Color]) -> Bool {
 // The rows and the palette take turns. Entries that form runs get cheaper, and move to the middle
 // of the pixels that they were given. Those that don't get dearer, until no pixel uses them.
 pub fn quantize(canvas: Canvas, start: [Color], bit_price: F64) -> Indexed {
+  claim result.width == canvas.image.width, result.height == canvas.image.height
+  claim every index in result.indexes { index < result.palette.size }
+
   image = canvas.image
   var colors = start.list(), indexes = List<u8>()
   var usage = Usage {
@@ -135,6 +138,8 @@ fn recenter(canvas: Canvas, colors: [Color], indexes: [u8]) -> List<Kept> {
 }
 
 fn renumber(edit indexes: [u8], kept: [Kept]) {
+  claim every index in indexes { index < max(kept.size, 1) }
+
   var renumbered = [u8(0); 256]
   for new_index, entry in kept { renumbered[entry.old_index] = u8(new_index) }
   for edit index in indexes { index = renumbered[index] }

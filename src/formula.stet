@@ -66,3 +66,10 @@ pub spec fn is_average(
       max(visible(original), 1),
     )
 }
+
+pub proof fn unchanged_has_no_error(pixels: [Color], backgrounds: Backgrounds) {
+  claim is_average(0, pixels, pixels, backgrounds)
+
+  prove every color in pixels { pixel_error(color, color, backgrounds) == 0 }
+  prove total(pixels, pixels, backgrounds, pixels.size) == 0
+}

@@ -17,6 +17,25 @@ pub spec fn Indexed.pixels(self) -> [Color] {
   @indexes.map(index => @palette.get(index) else clear)
 }
 
+// Whether this module wrote the file from that picture, in full color or with a palette.
+pub spec fn is_written_from(file: [u8], picture: Picture) -> Bool {
+  any limit: Int? {
+    (any filtering: Filtering {
+      encode_full_color(picture, filtering, limit) returns made and made == file
+    })
+      or any indexed: Indexed {
+        indexed.shows(picture) and encode_indexed(indexed, limit) returns made and made == file
+      }
+  }
+}
+
+pub spec fn Indexed.shows(self, picture: Picture) -> Bool {
+  @width == picture.width
+    and @height == picture.height
+    and @pixels() == picture.pixels
+    and every index in @indexes { index < @palette.size }
+}
+
 // Solid colors should come last in the palette, since those at its end need no alpha in the file.
 // This may give up on a file that would be over `limit` bytes, or it may finish it.
 pub fn encode_indexed(image: Indexed, limit: Int? = none) -> List<u8> fails TooLarge {
