@@ -50,7 +50,7 @@ which the fast ones have to match exactly. To time a build on a set of 30 sticke
 **Proved, for every input:**
 - A fitted sticker is never larger than the cap, and the size that a refusal names is above the cap.
 - Two pictures that differ only under their clear pixels get the same sticker, byte for byte, or the
-  same refusal, on the same number of cores. Getting those pictures from their files is only tested.
+  same refusal, on any numbers of cores. Getting those pictures from their files is only tested.
 - No file or folder is written until a sticker has been fitted.
 - No file can crash or hang the PNG reader, short of running out of memory.
 
@@ -62,7 +62,7 @@ that no sticker gets past those checks. If one failed, the command would stop an
 - That the files are valid PNG, that the error follows the formula above, and that the previews show
   the sticker. The scripts in test/ check these with a separate reader, which needs Python 3.
 - That each row's path is as cheap as a plain search's.
-- That the fast code gives the same bytes as the plain versions, and on any number of cores.
+- That the fast code gives the same bytes as the plain versions.
 - That a sticker is accepted exactly when the cap is at least the size that a refusal names, and that
   with that cap it gets a file of just that size. It's the smallest of the drafts that were made,
   and not the smallest possible. A larger cap tries other prices, and could come upon a smaller file.

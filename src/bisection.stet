@@ -4,6 +4,8 @@
 // drafts whatever the cap was, and a sticker is accepted exactly when the cap is at least the size
 // that a refusal names.
 
+part proofs/bisection
+
 import ./trials { Limits, Trial, bit_price, price_steps }
 
 pub const second_step = price_steps / 2
@@ -40,13 +42,44 @@ fn step_between(low: Int, high: Int) -> Int {
 }
 
 pub fn Bisection.add(edit self, take trial: Trial, limits: Limits) {
+  claim if (old self).is_on_course(limits) { @is_on_course(limits) }
+  claim every made: Trial {
+    if @has(made) { (old self).has(made) or made == trial }
+  }
+
   @ahead.push(trial)
   while not @is_done() {
+    invariant if (old self).is_on_course(limits) { @is_on_course(limits) }
+    invariant every made: Trial {
+      if @has(made) { (old self).has(made) or made == old trial }
+    }
+
     at = @ahead.find_where(made => made.step == @next_step()) else return
     next = @ahead.remove(at)
     if next.is_too_large(limits) { @low = next.step + 1 } else { @high = next.step }
     @path.push(next)
   }
+}
+
+pub spec fn Bisection.has(self, trial: Trial) -> Bool { @path.has(trial) or @ahead.has(trial) }
+
+// Whether its path is that of a plain bisection, which makes no guesses.
+pub spec fn Bisection.is_on_course(self, limits: Limits) -> Bool {
+  steps_left(@path, limits) is some((low, high)) and low == @low and high == @high
+}
+
+pub spec fn is_whole(path: [Trial], limits: Limits) -> Bool {
+  steps_left(path, limits) is some((low, high)) and low >= high
+}
+
+// The steps that a plain bisection has left after these trials, or none if it wouldn't make them.
+spec fn steps_left(path: [Trial], limits: Limits) -> (Int, Int)? {
+  claim if result is some((low, high)) { 0 <= low <= high <= price_steps }
+
+  last = path.last() else return (0, price_steps)
+  (low, high) = try steps_left(path[..path.size - 1], limits)
+  if low >= high or last.step != step_between(low, high) { return none }
+  if last.is_too_large(limits) { (last.step + 1, high) } else { (low, last.step) }
 }
 
 // Returns the step that's needed next, and then those that are likely to follow it.

@@ -1,5 +1,7 @@
 // Looks for the draft with the least error that meets the artist's limits.
 
+part proofs/search
+
 import parallel
 import ./bisection { Bisection }
 import ./canvas { Canvas, Census }
@@ -70,28 +72,63 @@ fn contenders(
   backgrounds: Backgrounds,
   cores: Size,
 ) -> List<Draft> {
-  // A sticker that fits in full color has no need to lose anything. Then only a palette with an
-  // entry for each of its looks could do better, by being as exact and smaller.
-  (exact, searched) = if seems_roomy(image, limits.cap) {
-    first = try_full_colors(image, limits.cap)
-    fewest_colors = if first.any(attempt => attempt.fits(limits.cap)) {
-      looks.count_looks(image.pixels, backgrounds, encode.max_colors + 1)
-    } else {
-      0
-    }
+  (exact, searched) = first_attempts(image, limits, backgrounds, cores)
+  gather(searched, exact, image, limits, backgrounds)
+}
 
-    if fewest_colors > encode.max_colors { return drafts_of(first) }
-    (first, search_palettes(image, fewest_colors, limits, backgrounds, cores))
-  } else {
-    parallel.both_complete(
-      () => try_full_colors(image, limits.cap),
-      () => search_palettes(image, 0, limits, backgrounds, cores),
-    )
+// Tries full color, and then the palettes unless none could do better.
+fn first_attempts(
+  image: Picture,
+  limits: Limits,
+  backgrounds: Backgrounds,
+  cores: Size,
+) -> (List<Attempt>, Searched?) {
+  if not seems_roomy(image, limits.cap) {
+    (exact, searched) = try_side_by_side(image, limits, backgrounds, cores)
+    return (exact, searched)
   }
 
-  Searched { census, attempts } = take searched
+  exact = try_full_colors(image, limits.cap)
+  fewest_colors = colors_to_compete(exact, image, limits.cap, backgrounds)
+  if fewest_colors > encode.max_colors { return (exact, none) }
+  (exact, search_palettes(image, fewest_colors, limits, backgrounds, cores))
+}
+
+fn try_side_by_side(
+  image: Picture,
+  limits: Limits,
+  backgrounds: Backgrounds,
+  cores: Size,
+) -> (List<Attempt>, Searched) {
+  claim try_full_colors(image, limits.cap) returns _, result.0 == try_full_colors(image, limits.cap)
+  claim search_palettes(image, 0, limits, backgrounds, cores) returns _
+  claim identical(result.1, search_palettes(image, 0, limits, backgrounds, cores))
+
+  parallel.both_complete(
+    () => try_full_colors(image, limits.cap),
+    () => search_palettes(image, 0, limits, backgrounds, cores),
+  )
+}
+
+fn any_fits(attempts: [Attempt], cap: Int) -> Bool { attempts.any(attempt => attempt.fits(cap)) }
+
+// A sticker that fits in full color has no need to lose anything. Then only a palette with an entry
+// for each of its looks could do better, by being as exact and smaller.
+fn colors_to_compete(exact: [Attempt], image: Picture, cap: Int, backgrounds: Backgrounds) -> Int {
+  if not any_fits(exact, cap) { return 0 }
+  looks.count_looks(image.pixels, backgrounds, encode.max_colors + 1)
+}
+
+fn gather(
+  take searched: Searched?,
+  exact: [Attempt],
+  image: Picture,
+  limits: Limits,
+  backgrounds: Backgrounds,
+) -> List<Draft> {
+  some(Searched { census, attempts }) = take searched else return drafts_of(exact)
   all = attempts + exact
-  if all.any(attempt => attempt.fits(limits.cap)) { return drafts_of(all) }
+  if any_fits(all, limits.cap) { return drafts_of(all) }
   canvas = Canvas { image, backgrounds, census }
   finished = finish_smallest(canvas, all, limits.max_error)
   drafts_of(finished + below_smallest(canvas, finished, limits.max_error))
@@ -105,7 +142,7 @@ fn try_full_colors(image: Picture, cap: Int) -> List<Attempt> {
   for filtering in Filtering.all {
     trial = trials.try_full_color(image, filtering, cap)
     attempts.push(Attempt { source: :full_color(filtering), trial })
-    if attempts.any(attempt => attempt.fits(cap)) { break }
+    if any_fits(attempts, cap) { break }
   }
 
   attempts
@@ -178,15 +215,22 @@ fn search_palettes(
   cores: Size,
 ) -> Searched {
   canvas = Canvas(image, backgrounds)
-  palettes = palette.palettes(canvas.census.swatches, palette_sizes, backgrounds)
+  palettes = palettes_for(canvas, fewest_colors)
+  attempts = attempts_along_all(bisect(canvas, palettes, limits, cores), palettes)
+  Searched { census: take canvas.census, attempts }
+}
+
+fn palettes_for(canvas: Canvas, fewest_colors: Int) -> List<List<Color>> {
+  palette.palettes(canvas.census.swatches, palette_sizes, canvas.backgrounds)
     .filter(colors => colors.size >= fewest_colors)
+}
+
+fn attempts_along_all(paths: [List<Trial>], palettes: [List<Color>]) -> List<Attempt> {
+  require paths.size == palettes.size
 
   var attempts = List<Attempt>()
-  for number, path in bisect(canvas, palettes, limits, cores) {
-    attempts.append(attempts_along(path, palettes[number]))
-  }
-
-  Searched { census: take canvas.census, attempts }
+  for number, path in paths { attempts.append(attempts_along(path, palettes[number])) }
+  attempts
 }
 
 fn attempts_along(path: [Trial], colors: [Color]) -> List<Attempt> {
@@ -202,15 +246,52 @@ fn bisect(
   limits: Limits,
   cores: Size,
 ) -> List<List<Trial>> {
+  claim result.size == palettes.size
+  claim every number, path in result { is_path_for(path, canvas, palettes[number], limits) }
+
   var bisections = List.filled(palettes.size, Bisection())
-  loop {
+  while bisections.any(each_one => not each_one.is_done()) {
+    invariant are_on_course(bisections, canvas, palettes, limits)
+
     recipes = next_recipes(bisections, cores, limits)
-    if recipes.is_empty() { return bisections.map(bisection => bisection.path) }
-    made = parallel.map(
-      recipes,
-      recipe => trials.try_step(canvas, palettes[recipe.palette], recipe.step, limits),
-    )
-    for i, trial in take made { bisections[recipes[i].palette].add(trial, limits) }
+    made = parallel.map(recipes, recipe => {
+      trials.try_step(canvas, palettes[recipe.palette], recipe.step, limits)
+    })
+
+    prove every i, trial in made {
+      is_made_from(trial, canvas, palettes[recipes[i].palette], limits)
+    }
+
+    for i, trial in take made {
+      invariant are_on_course(bisections, canvas, palettes, limits)
+
+      bisections[recipes[i].palette].add(trial, limits)
+    }
+  }
+
+  bisections.map(finished => finished.path)
+}
+
+spec fn is_made_from(trial: Trial, canvas: Canvas, colors: [Color], limits: Limits) -> Bool {
+  trials.try_step(canvas, colors, trial.step, limits) returns _
+    and trials.try_step(canvas, colors, trial.step, limits) == trial
+}
+
+spec fn is_path_for(path: [Trial], canvas: Canvas, colors: [Color], limits: Limits) -> Bool {
+  bisection.is_whole(path, limits)
+    and every trial in path { is_made_from(trial, canvas, colors, limits) }
+}
+
+spec fn are_on_course(
+  bisections: [Bisection],
+  canvas: Canvas,
+  palettes: [List<Color>],
+  limits: Limits,
+) -> Bool {
+  bisections.size == palettes.size and every number, one in bisections {
+    one.is_on_course(limits) and every trial: Trial {
+      if one.has(trial) { is_made_from(trial, canvas, palettes[number], limits) }
+    }
   }
 }
 

@@ -62,24 +62,28 @@ pub spec fn Sticker.is_true_to(
     and @errors.average <= max_error
 }
 
-// Pictures that differ only under their clear pixels get the same sticker, or the same refusal.
-pub proof fn hidden_colors_change_nothing(
+// Pictures that differ only under their clear pixels get the same sticker, or the same refusal,
+// on any numbers of cores.
+pub proof fn hidden_colors_and_cores_change_nothing(
   a: Picture,
   b: Picture,
   limits: Limits,
   backgrounds: Backgrounds,
-  cores: Size,
+  a_cores: Size,
+  b_cores: Size,
 ) {
   require a.width == b.width, a.height == b.height
   require every i, color in a.pixels {
     color == b.pixels[i] or (color.alpha == 0 and b.pixels[i].alpha == 0)
   }
 
-  claim if outcome(a, limits, backgrounds, cores) returns first {
-    if outcome(b, limits, backgrounds, cores) returns second { first == second }
+  claim if outcome(a, limits, backgrounds, a_cores) returns first {
+    if outcome(b, limits, backgrounds, b_cores) returns second { first == second }
   }
 
   prove without_hidden_colors(a) == without_hidden_colors(b)
+
+  search.cores_change_nothing(without_hidden_colors(a), limits, backgrounds, a_cores, b_cores)
 }
 
 type Outcome = fitted(Sticker) | refused(Refused)
