@@ -13,6 +13,10 @@ import ./trials { Limits, Trial }
 
 pub data Draft { file: List<u8>, error: Level }
 
+pub spec fn Draft.is_sound(self, image: Picture, backgrounds: Backgrounds) -> Bool {
+  trials.is_sound(@file, @error, image, backgrounds)
+}
+
 // `smallest` is the smallest draft that was within the error limit.
 pub data Refused { smallest: Draft }
 
@@ -23,11 +27,15 @@ const palette_sizes: [Size; 6] = [4, 16, 32, 64, 128, 256]
 pub fn best_draft(image: Picture, limits: Limits, backgrounds: Backgrounds, cores: Size) -> Draft
     fails Refused {
   claim if succeeds {
-    result.file.size <= limits.cap and result.error <= limits.max_error
+    result.file.size <= limits.cap
+      and result.error <= limits.max_error
+      and result.is_sound(image, backgrounds)
   }
 
   claim if fails Refused(refusal) {
-    refusal.smallest.file.size > limits.cap and refusal.smallest.error <= limits.max_error
+    refusal.smallest.file.size > limits.cap
+      and refusal.smallest.error <= limits.max_error
+      and refusal.smallest.is_sound(image, backgrounds)
   }
 
   best_of(contenders(image, limits, backgrounds, cores), limits)
@@ -63,6 +71,10 @@ fn Attempt.draft(self) -> Draft? {
   Draft { file, error: @trial.error }
 }
 
+spec fn are_sound(attempts: [Attempt], image: Picture, backgrounds: Backgrounds) -> Bool {
+  every attempt in attempts { attempt.trial.is_sound(image, backgrounds) }
+}
+
 fn Attempt.fits(self, cap: Int) -> Bool { @trial.outcome is :written(file) and file.size <= cap }
 
 // Returns every draft that might be the best one to fit, or if none fits, the smallest one.
@@ -72,6 +84,8 @@ fn contenders(
   backgrounds: Backgrounds,
   cores: Size,
 ) -> List<Draft> {
+  claim every draft in result { draft.is_sound(image, backgrounds) }
+
   (exact, searched) = first_attempts(image, limits, backgrounds, cores)
   gather(searched, exact, image, limits, backgrounds)
 }
@@ -83,6 +97,9 @@ fn first_attempts(
   backgrounds: Backgrounds,
   cores: Size,
 ) -> (List<Attempt>, Searched?) {
+  claim are_sound(result.0, image, backgrounds)
+  claim if result.1 is some(searched) { are_sound(searched.attempts, image, backgrounds) }
+
   if not seems_roomy(image, limits.cap) {
     (exact, searched) = try_side_by_side(image, limits, backgrounds, cores)
     return (exact, searched)
@@ -126,6 +143,11 @@ fn gather(
   limits: Limits,
   backgrounds: Backgrounds,
 ) -> List<Draft> {
+  proved require are_sound(exact, image, backgrounds)
+  proved require if searched is some(palettes) { are_sound(palettes.attempts, image, backgrounds) }
+
+  claim every draft in result { draft.is_sound(image, backgrounds) }
+
   some(Searched { census, attempts }) = take searched else return drafts_of(exact)
   all = attempts + exact
   if any_fits(all, limits.cap) { return drafts_of(all) }
@@ -138,6 +160,8 @@ fn drafts_of(attempts: [Attempt]) -> List<Draft> { attempts.filter_map(attempt =
 
 // Stops at the first file that fits.
 fn try_full_colors(image: Picture, cap: Int) -> List<Attempt> {
+  claim every backgrounds: Backgrounds { are_sound(result, image, backgrounds) }
+
   var attempts = List<Attempt>()
   for filtering in Filtering.all {
     trial = trials.try_full_color(image, filtering, cap)
@@ -150,6 +174,10 @@ fn try_full_colors(image: Picture, cap: Int) -> List<Attempt> {
 
 // A refusal names the smallest size, so whatever might have that has to be finished after all.
 fn finish_smallest(canvas: Canvas, attempts: [Attempt], max_error: Level) -> List<Attempt> {
+  proved require are_sound(attempts, canvas.image, canvas.backgrounds)
+
+  claim are_sound(result, canvas.image, canvas.backgrounds)
+
   var finished = attempts.filter(attempt => attempt.trial.outcome is :written(_))
   for attempt in attempts.sorted_by(attempt => attempt.trial.least_size()) {
     :abandoned(at_least) = attempt.trial.outcome else continue
@@ -170,6 +198,8 @@ fn finish_smallest(canvas: Canvas, attempts: [Attempt], max_error: Level) -> Lis
 // If the cap were the smallest size so far, that draft would fit, and its bisection would go on to
 // lower prices. Now and then one of those gives a smaller file, so they're tried before refusing.
 fn below_smallest(canvas: Canvas, finished: [Attempt], max_error: Level) -> List<Attempt> {
+  claim are_sound(result, canvas.image, canvas.backgrounds)
+
   cap = smallest_size(finished) else return []
   limits = Limits { cap, max_error }
   var more = List<Attempt>()
@@ -178,6 +208,10 @@ fn below_smallest(canvas: Canvas, finished: [Attempt], max_error: Level) -> List
     if not attempt.fits(cap) { continue }
     var rest = Bisection.below(attempt.trial.step)
     while not rest.is_done() {
+      invariant every trial: Trial {
+        if rest.has(trial) { trial.is_sound(canvas.image, canvas.backgrounds) }
+      }
+
       rest.add(trials.try_step(canvas, colors, rest.next_step(), limits), limits)
     }
 
@@ -214,6 +248,8 @@ fn search_palettes(
   backgrounds: Backgrounds,
   cores: Size,
 ) -> Searched {
+  claim are_sound(result.attempts, image, backgrounds)
+
   canvas = Canvas(image, backgrounds)
   palettes = palettes_for(canvas, fewest_colors)
   attempts = attempts_along_all(bisect(canvas, palettes, limits, cores), palettes)
@@ -227,6 +263,10 @@ fn palettes_for(canvas: Canvas, fewest_colors: Int) -> List<List<Color>> {
 
 fn attempts_along_all(paths: [List<Trial>], palettes: [List<Color>]) -> List<Attempt> {
   require paths.size == palettes.size
+
+  claim every attempt in result {
+    any path in paths { path.has(attempt.trial) }
+  }
 
   var attempts = List<Attempt>()
   for number, path in paths { attempts.append(attempts_along(path, palettes[number])) }

@@ -39,6 +39,7 @@ pub fn fit(
       and refusal.smallest.is_true_to(original, limits.max_error, backgrounds)
   }
 
+  proof hidden_colors_are_not_judged(original, limits.max_error, backgrounds)
   image = without_hidden_colors(original)
   best = search.best_draft(image, limits, backgrounds, cores) catch search.Refused { smallest } {
     fail Refused { smallest: read_back(smallest, image, limits.max_error, backgrounds) }
@@ -55,11 +56,34 @@ pub spec fn Sticker.is_true_to(
   max_error: Level,
   backgrounds: Backgrounds,
 ) -> Bool {
+  opaque
+
   decode(@file) returns shown
     and shown == @picture
     and is_same_shape(original, @picture)
     and formula.is_average(@errors.average, original.pixels, @picture.pixels, backgrounds)
     and @errors.average <= max_error
+}
+
+proof fn hidden_colors_are_not_judged(
+  original: Picture,
+  max_error: Level,
+  backgrounds: Backgrounds,
+) {
+  claim every sticker: Sticker {
+    if sticker.is_true_to(without_hidden_colors(original), max_error, backgrounds) {
+      sticker.is_true_to(original, max_error, backgrounds)
+    }
+  }
+
+  (all, visible) = (original.pixels, without_hidden_colors(original).pixels)
+  prove formula.visible(visible) == formula.visible(all)
+  prove every changed: List<Color> {
+    if changed.size == all.size {
+      formula.total(visible, changed, backgrounds, all.size)
+        == formula.total(all, changed, backgrounds, all.size)
+    }
+  }
 }
 
 // Pictures that differ only under their clear pixels get the same sticker, or the same refusal,
@@ -105,22 +129,41 @@ fn without_hidden_colors(take image: Picture) -> Picture {
   Picture { width, height, pixels: visible }
 }
 
-// The search is trusted with nothing but the size: the file is read back and judged afresh.
+// The writer isn't proved, so the file is read back and judged afresh.
 fn read_back(
   take draft: Draft,
   image: Picture,
   max_error: Level,
   backgrounds: Backgrounds,
 ) -> Sticker {
+  proved require draft.is_sound(image, backgrounds), draft.error <= max_error
+
   claim result.file == draft.file and result.is_true_to(image, max_error, backgrounds)
   claim result.errors == looks.errors(image.pixels, result.picture.pixels, backgrounds)
 
-  file = take draft.file
-  fitted = decode(file) catch _ { panic("the fitted file can't be read back") }
-  if not keeps_shape(image, fitted) { panic("the fitted sticker lost a clear or solid pixel") }
+  Draft { file, error } = take draft
+  fitted = decode(file) catch _ { misread(file, "the fitted file can't be read back") }
+  if not keeps_shape(image, fitted) {
+    misread(file, "the fitted sticker lost a clear or solid pixel")
+  }
+
   errors = looks.errors(image.pixels, fitted.pixels, backgrounds)
-  if errors.average > max_error { panic("the fitted sticker is over the error limit") }
+  prove if reads_back(file) { errors.average == error }
+  if errors.average > max_error { misread(file, "the fitted sticker is over the error limit") }
   Sticker { file, picture: fitted, errors }
+}
+
+// Only a bug in the PNG writer or reader can lead here, and none in the search.
+fn misread(_file: [u8], message: Str) -> never {
+  proved require not reads_back(_file)
+
+  panic("{message}")
+}
+
+spec fn reads_back(file: [u8]) -> Bool {
+  every drafted: Picture {
+    if encode.is_written_from(file, drafted) { decode(file) returns shown and shown == drafted }
+  }
 }
 
 fn keeps_shape(original: Picture, fitted: Picture) -> Bool {
