@@ -20,6 +20,14 @@ claim before io.save(_, _, _) { sticker.fit returned _ }
 claim before io.make_folders(_, _) { sticker.fit returned _ }
 claim never uses files except [files.read, io.save, io.make_folders]
 
+// `run` makes every save, so its claims cover them all.
+claim never uses io.save except [run]
+
+claim before run(options) {
+  not run called
+    and any cli.read<Options>(_, _, _, _, _) returned given { identical(given, options) }
+}
+
 // Fits a translucent PNG sticker under a byte cap. It writes the sticker to FOLDER, with previews
 // on a light and a dark background.
 data Options {
@@ -60,10 +68,56 @@ fn background(chosen: Solid?, usual: Rgb) -> Rgb {
   Rgb { red: color.red(), green: color.green(), blue: color.blue() }
 }
 
+// Where the output whose name has this ending belongs.
+fn Options.output(self, ending: Str) -> Path {
+  name = "{stem_of("{@sticker}")}{ending}"
+  "{@folder.path()}/{name}"
+}
+
+spec fn are_previews_saved(options: Options) -> Bool {
+  io.save(options.output(".on-light.png")) returned _
+    and io.save(options.output(".on-dark.png")) returned _
+}
+
 // Each case holds the message for the user.
 type Failure = refused(Text) | bad_input(Text) | write_failed(Text)
 
 fn run(options: Options) {
+  // What's fitted is the picture in the artist's file, with the artist's options.
+  claim sticker.fit.calls.size <= 1
+  claim before sticker.fit(image, limits, backgrounds, _) {
+    limits.cap == options.cap.bytes
+      and limits.max_error == options.max_error
+      and backgrounds.light == background(options.light, usual_backgrounds.light)
+      and backgrounds.dark == background(options.dark, usual_backgrounds.dark)
+      and any io.read(path, _) returned file {
+        path == options.sticker.path() and decode(file) returns shown and shown == image
+      }
+  }
+
+  // Only the fitted file and its two previews are saved, each under its own name, and the file
+  // last.
+  claim before io.save(path, contents, _) {
+    any sticker.fit(_, _, backgrounds, _) returned fitted {
+      (path == options.output(".png") and contents == fitted.file and are_previews_saved(options))
+        or (path == options.output(".on-light.png")
+          and contents == fitted.preview(backgrounds.light))
+        or (path == options.output(".on-dark.png") and contents == fitted.preview(backgrounds.dark))
+    }
+  }
+
+  claim if succeeds {
+    io.save(options.output(".png")) returned _ and are_previews_saved(options)
+  }
+
+  // Nothing is saved over the original. The folder comes first, since making it can change where a
+  // path leads.
+  claim before io.save(path, _, _) { io.is_same_file(path, options.sticker.path()) returned false }
+  claim before io.is_same_file(_, _) { io.make_folders returned _ }
+
+  claim if sticker.fit failed _ { fails Failure.refused(_) }
+  claim if fails Failure.refused(_) { sticker.fit failed _ }
+
   source = options.sticker.path()
   original = read_picture(source, "{options.sticker}")
   limits = Limits { cap: options.cap.bytes, max_error: options.max_error }
@@ -112,6 +166,8 @@ fn stem_of(path: Str) -> Str {
 
 data Output { name: Text, contents: List<u8> }
 
+fn Output.path_in(self, folder: Path) -> Path { "{folder}/{@name}" }
+
 // The sticker itself is last, so that a new one is never found beside old previews.
 fn outputs_for(stem: Str, fitted: Sticker, backgrounds: Backgrounds) -> [Output; 3] {
   (light, dark) = parallel.both_complete(
@@ -127,14 +183,35 @@ fn outputs_for(stem: Str, fitted: Sticker, backgrounds: Backgrounds) -> [Output;
 }
 
 fn save_all(outputs: [Output], folder: Path, source: Path) {
+  claim before io.save(path, _, _) { io.is_same_file(path, source) returned false }
+  claim before io.save(path, contents, _) {
+    any at, output in outputs {
+      path == output.path_in(folder)
+        and contents == output.contents
+        and every earlier in outputs[..at] { io.save(earlier.path_in(folder)) returned _ }
+    }
+  }
+
+  claim if succeeds {
+    every output in outputs { io.save(output.path_in(folder)) returned _ }
+  }
+
   io.make_folders(folder)
-  for output in outputs {
-    if io.is_same_file("{folder}/{output.name}", source) {
+  for done, output in outputs {
+    invariant every checked in outputs[..done] {
+      io.is_same_file(checked.path_in(folder), source) returned false
+    }
+
+    if io.is_same_file(output.path_in(folder), source) {
       fail Failure.bad_input("{output.name} would replace the original, so choose another folder")
     }
   }
 
-  for output in outputs { io.save("{folder}/{output.name}", output.contents) }
+  for done, output in outputs {
+    invariant every saved in outputs[..done] { io.save(saved.path_in(folder)) returned _ }
+
+    io.save(output.path_in(folder), output.contents)
+  }
 }
 
 fn print_summary(outputs: [Output; 3], folder: Str, fitted: Sticker, limits: Limits) {

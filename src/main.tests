@@ -61,6 +61,16 @@ test "a refusal names the smallest size, and writes nothing" with scenarios {
   })
 }
 
+test "a refusal leaves an earlier run's files as they were" with scenarios {
+  with_tool(() => {
+    names = ["out/dot.png", "out/dot.on-light.png", "out/dot.on-dark.png"]
+    expect run_command("dot.png out --cap 9K").exit_code == 0
+    before = names.map(name => file_at(name))
+    expect run_command("dot.png out --cap 9 --light red --dark blue").exit_code == 1
+    expect names.map(name => file_at(name)) == before
+  })
+}
+
 test "the original is never replaced" with scenarios {
   with_tool(() => {
     expect run_command("art/안녕.png {each("art", "./art/", "art/../art")} --cap 9K")
