@@ -73,3 +73,9 @@ pub proof fn unchanged_has_no_error(pixels: [Color], backgrounds: Backgrounds) {
   prove every color in pixels { pixel_error(color, color, backgrounds) == 0 }
   prove total(pixels, pixels, backgrounds, pixels.size) == 0
 }
+
+pub proof fn has_one_root(a: Level, b: Level, total: Int, pixels: Int) {
+  require pixels > 0, is_root(a, total, pixels), is_root(b, total, pixels)
+
+  claim a == b
+}

@@ -143,10 +143,10 @@ fn gather(
   limits: Limits,
   backgrounds: Backgrounds,
 ) -> List<Draft> {
-  proved require are_sound(exact, image, backgrounds)
-  proved require if searched is some(palettes) { are_sound(palettes.attempts, image, backgrounds) }
-
-  claim every draft in result { draft.is_sound(image, backgrounds) }
+  claim if are_sound(exact, image, backgrounds)
+      and (if searched is some(palettes) { are_sound(palettes.attempts, image, backgrounds) }) {
+    every draft in result { draft.is_sound(image, backgrounds) }
+  }
 
   some(Searched { census, attempts }) = take searched else return drafts_of(exact)
   all = attempts + exact
@@ -174,9 +174,9 @@ fn try_full_colors(image: Picture, cap: Int) -> List<Attempt> {
 
 // A refusal names the smallest size, so whatever might have that has to be finished after all.
 fn finish_smallest(canvas: Canvas, attempts: [Attempt], max_error: Level) -> List<Attempt> {
-  proved require are_sound(attempts, canvas.image, canvas.backgrounds)
-
-  claim are_sound(result, canvas.image, canvas.backgrounds)
+  claim if are_sound(attempts, canvas.image, canvas.backgrounds) {
+    are_sound(result, canvas.image, canvas.backgrounds)
+  }
 
   var finished = attempts.filter(attempt => attempt.trial.outcome is :written(_))
   for attempt in attempts.sorted_by(attempt => attempt.trial.least_size()) {

@@ -39,6 +39,9 @@ pub fn fit(
       and refusal.smallest.is_true_to(original, limits.max_error, backgrounds)
   }
 
+  // Only a bug in the PNG writer or reader can trip the last check, and none in the search.
+  claim before misread(file, _) { not reads_back(file) }
+
   proof hidden_colors_are_not_judged(original, limits.max_error, backgrounds)
   image = without_hidden_colors(original)
   best = search.best_draft(image, limits, backgrounds, cores) catch search.Refused { smallest } {
@@ -136,7 +139,9 @@ fn read_back(
   max_error: Level,
   backgrounds: Backgrounds,
 ) -> Sticker {
-  proved require draft.is_sound(image, backgrounds), draft.error <= max_error
+  claim before misread(file, _) {
+    if draft.is_sound(image, backgrounds) and draft.error <= max_error { not reads_back(file) }
+  }
 
   claim result.file == draft.file and result.is_true_to(image, max_error, backgrounds)
   claim result.errors == looks.errors(image.pixels, result.picture.pixels, backgrounds)
@@ -148,17 +153,17 @@ fn read_back(
   }
 
   errors = looks.errors(image.pixels, fitted.pixels, backgrounds)
-  prove if reads_back(file) { errors.average == error }
+  proof if reads_back(file) and trials.is_sound(file, error, image, backgrounds) {
+    prove formula.is_average(error, image.pixels, fitted.pixels, backgrounds)
+    total = formula.total(image.pixels, fitted.pixels, backgrounds, image.pixels.size)
+    formula.has_one_root(error, errors.average, total, max(formula.visible(image.pixels), 1))
+  }
+
   if errors.average > max_error { misread(file, "the fitted sticker is over the error limit") }
   Sticker { file, picture: fitted, errors }
 }
 
-// Only a bug in the PNG writer or reader can lead here, and none in the search.
-fn misread(_file: [u8], message: Str) -> never {
-  proved require not reads_back(_file)
-
-  panic("{message}")
-}
+fn misread(_file: [u8], message: Str) -> never { panic("{message}") }
 
 spec fn reads_back(file: [u8]) -> Bool {
   every drafted: Picture {

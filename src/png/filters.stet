@@ -14,6 +14,8 @@ pub fn filtered_rows(
 ) -> List<u8> {
   require channels >= 3
 
+  claim never panics
+
   stored_size = 1 + image.width * channels
   var stored = List.filled(stored_size * image.height, u8(0))
   stored.parallel_chunks(bytes_at_once.round_up(stored_size), (start, edit band) => {
@@ -37,6 +39,8 @@ pub fn filtered_rows(
 // Each row has the code for no filter, and then its pixels as they are.
 pub fn unfiltered_rows(image: Picture, channels: Channels) -> List<u8> {
   require channels >= 3
+
+  claim never panics
 
   stored_size = 1 + image.width * channels
   var stored = List.filled(stored_size * image.height, u8(Int(Filter.plain)))
@@ -66,6 +70,10 @@ simd fn unpack(colors: [Color], paint: pure fn(Color) -> Color, edit bytes: [u8]
 }
 
 simd fn filter_row(row: [u8], above: [u8], pixel_size: Channels, edit stored: [u8]) {
+  proved require stored.size >= 1, row.size == stored.size - 1 + pixel_size, above.size == row.size
+
+  claim never panics
+
   size = stored.size - 1
   around = Around {
     bytes: row[pixel_size..pixel_size + size],
@@ -77,6 +85,8 @@ simd fn filter_row(row: [u8], above: [u8], pixel_size: Channels, edit stored: [u
   // The usual guess at how badly a row will compress is the sum of its differences' sizes.
   var roughness = [0; 5]
   for start in 0..size by 4096 {
+    invariant every code in 0..5 { 0 <= roughness[code] <= start << 20 }
+
     var sums = [u32(0); 5]
     for i in start..min(start + 4096, size) {
       sums[0] +%= magnitude(around.difference(:plain, i))
@@ -86,7 +96,13 @@ simd fn filter_row(row: [u8], above: [u8], pixel_size: Channels, edit stored: [u
       sums[4] +%= magnitude(around.difference(:paeth, i))
     }
 
-    for code in 0..5 { roughness[code] += sums[code] }
+    for code in 0..5 {
+      invariant every other in 0..5 {
+        0 <= roughness[other] <= (start + if other < code { 4096 } else { 0 }) << 20
+      }
+
+      roughness[code] += sums[code]
+    }
   }
 
   code = roughness.find_min_by(sum => sum) else never

@@ -31,10 +31,14 @@ pub fn distance_span(distance: Distance) -> Int { spans_by_distance[distance] }
 pub data Counts { literals: List<Int>, distances: List<Int> }
 
 pub fn Counts.new(tokens: [Token]) -> Counts {
+  claim result.are_within(tokens.size + 1)
+
   var literals = List.filled(symbols.literal_symbols, 0)
   var distances = List.filled(symbols.distance_symbols, 0)
   literals[symbols.end_of_block] = 1
-  for token in tokens {
+  for done, token in tokens {
+    invariant are_counts(literals, done + 1), are_counts(distances, done)
+
     match token {
       :literal(byte) => literals[byte] += 1
       :repeat(found) => {
@@ -47,7 +51,18 @@ pub fn Counts.new(tokens: [Token]) -> Counts {
   Counts { literals, distances }
 }
 
-type Code { lengths: List<CodeLength>, words: List<u16> }
+pub spec fn Counts.are_within(self, most: Int) -> Bool {
+  @literals.size == symbols.literal_symbols
+    and @distances.size == symbols.distance_symbols
+    and are_counts(@literals, most)
+    and are_counts(@distances, most)
+}
+
+spec fn are_counts(counts: [Int], most: Int) -> Bool {
+  every count in counts { 0 <= count <= most }
+}
+
+type Code { lengths: List<CodeLength>, words: List<u16> } where words.size == lengths.size
 
 fn Code.new(take lengths: List<CodeLength>) -> Code {
   Code { words: symbols.codes_for(lengths), lengths }
@@ -59,14 +74,34 @@ fn Code.write(self, edit writer: Writer, symbol: Int) {
 
 // Leaves out the extra bits, which are the same under any code.
 fn Code.bits_for(self, counts: [Int]) -> Int {
+  proved require counts.size <= min(@lengths.size, 286), are_counts(counts, huffman.max_count)
+
+  claim never panics
+  claim 0 <= result <= 1 << 50
+
   var bits = 0
-  for symbol, count in counts { bits += count * @lengths[symbol] }
+  for symbol, count in counts {
+    invariant 0 <= bits <= symbol * 15 * huffman.max_count
+
+    bits += count * @lengths[symbol]
+  }
+
   bits
 }
 
 data Codes { literals: Code, distances: Code }
 
+spec fn Codes.have_every_symbol(self) -> Bool {
+  @literals.lengths.size >= symbols.literal_symbols
+    and @distances.lengths.size >= symbols.distance_symbols
+}
+
 fn Codes.bits_for(self, counts: Counts) -> Int {
+  proved require @have_every_symbol(), counts.are_within(huffman.max_count)
+
+  claim never panics
+  claim 0 <= result <= 1 << 51
+
   @literals.bits_for(counts.literals) + @distances.bits_for(counts.distances)
 }
 
@@ -75,8 +110,15 @@ const fixed_codes = Codes {
   distances: Code(symbols.fixed_distance_lengths()),
 }
 
+pub const max_header_bits = 1 << 14
+
 // Uses the fixed codes or codes of the block's own, whichever is shorter.
 pub fn write_block(edit writer: Writer, tokens: [Token], is_last: Bool) {
+  require tokens.size < huffman.max_count
+
+  claim never panics
+  claim 3 <= writer.position() - (old writer).position() <= max_header_bits + 64 * (tokens.size + 1)
+
   counts = Counts(tokens)
   own_codes = Codes {
     literals: Code(huffman.code_lengths(counts.literals, symbols.max_code_bits)),
@@ -99,6 +141,11 @@ pub fn write_block(edit writer: Writer, tokens: [Token], is_last: Bool) {
 }
 
 fn write_tokens(edit writer: Writer, tokens: [Token], codes: Codes) {
+  proved require codes.have_every_symbol()
+
+  claim never panics
+  claim 0 <= writer.position() - (old writer).position() <= 64 * tokens.size + 15
+
   for token in tokens {
     match token {
       :literal(byte) => codes.literals.write(edit writer, byte)
@@ -120,13 +167,26 @@ fn write_extra_bits(edit writer: Writer, number: Int, span: Span) {
 
 // A code length, or a number of repeats, in a block's header.
 data HeaderItem { symbol: Int, extra: Int = 0, extra_bits: Int = 0 }
+  where 0 <= symbol < 19 and 0 <= extra_bits <= 7
 
 fn write_header(edit writer: Writer, codes: Codes) {
+  proved require codes.literals.lengths.size == 286, codes.distances.lengths.size == 30
+  proved require any length in codes.literals.lengths { length > 0 }
+  proved require any length in codes.distances.lengths { length > 0 }
+
+  claim never panics
+  claim 0 <= writer.position() - (old writer).position() <= max_header_bits
+
   literal_lengths = without_last_zeros(codes.literals.lengths)
   distance_lengths = without_last_zeros(codes.distances.lengths)
   items = header_items(literal_lengths + distance_lengths)
   var counts = List.filled(symbols.header_order.size, 0)
-  for item in items { counts[item.symbol] += 1 }
+  for done, item in items {
+    invariant are_counts(counts, done)
+
+    counts[item.symbol] += 1
+  }
+
   code = Code(huffman.code_lengths(counts, 7))
 
   // A length from 1 to 15 is always in use, and those come after the four that have to be listed.
@@ -135,8 +195,15 @@ fn write_header(edit writer: Writer, codes: Codes) {
   writer.put(literal_lengths.size - first_length_symbol, 5)
   writer.put(distance_lengths.size - 1, 5)
   writer.put(listed.size - 4, 4)
-  for length in listed { writer.put(length, 3) }
-  for item in items {
+  for done, length in listed {
+    invariant writer.position() == (old writer).position() + 14 + 3 * done
+
+    writer.put(length, 3)
+  }
+
+  for done, item in items {
+    invariant 0 <= writer.position() - (old writer).position() <= 14 + 3 * listed.size + 22 * done
+
     code.write(edit writer, item.symbol)
     writer.put(item.extra, item.extra_bits)
   }
@@ -148,6 +215,9 @@ fn without_last_zeros(lengths: [CodeLength]) -> [CodeLength] {
 }
 
 fn header_items(lengths: [CodeLength]) -> List<HeaderItem> {
+  claim never panics
+  claim result.size <= lengths.size
+
   var items = List<HeaderItem>(), at = 0
   while at < lengths.size {
     length = lengths[at]
