@@ -30,36 +30,92 @@ pub fn deflate_within(
 ) -> List<u8> fails TooLarge {
   require 0 < block_size <= usual_block_size
 
-  // A sticker's middle is its busiest part, so starting there reaches the limit soonest.
-  count = max(bytes.size, 1).ceil_div(block_size)
-  order = List
-    .filled_by(count, number => number)
-    .sorted_by(number => { ((2 * number + 1) * block_size - bytes.size).abs() })
+  // What's given up would have been over the limit, whatever other limit it were finished under.
+  spec all_bits = range_list(0, block_count(bytes, block_size))
+    .sum(number => block_bits(bytes, number, block_size, stride) else 0)
+  claim if succeeds { all_bits < 8 * result.size }
+  claim if fails TooLarge(given_up) {
+    limit is some(most) and most < given_up.at_least and 8 * given_up.at_least <= all_bits
+  }
 
+  order = middle_first(bytes, block_size)
   var written = List<(Int, Writer)>(), bits = 0
-  while written.size < count {
-    var wanted = count
+  while written.size < order.size {
+    invariant written.size <= order.size, 3 * written.size <= bits
+    invariant bits == written.sum(((_, block)) => block.position())
+    invariant bits
+      == order[..written.size].sum(number => block_bits(bytes, number, block_size, stride) else 0)
+
+    var wanted = order.size
     if limit is some(most) {
       if not written.is_empty() and bits / 8 > most { fail TooLarge { at_least: bits / 8 } }
       usual = if written.is_empty() { guessed_block_bits } else { bits / written.size }
-      wanted = max(most - bits / 8, 0) / usual.ceil_div(8) + 1
+      wanted = min(max(most - bits / 8, 0) / usual.ceil_div(8), order.size) + 1
     }
 
-    more = parallel.map(order[written.size..].first_items(wanted), number => {
-      (number, write_block(bytes, number * block_size, block_size, stride))
-    })
-
+    next = order[written.size..].first_items(wanted)
+    more = write_blocks(bytes, next, block_size, stride)
+    prove order[..written.size + more.size] == order[..written.size] + next
     bits += more.sum(((_, block)) => 8 * block.out.size + block.pending)
     written.append(more)
   }
 
+  prove bits == all_bits
   written.sort_by(((number, _)) => number)
   var writer = Writer.append_to([0x78, 0xda])
-  for (_, block) in written { add_bits(edit writer, block) }
-  concat([writer.finish(), symbols.adler32(bytes).be_bytes()])
+  for done, (_, block) in written {
+    invariant writer.position() == 16 + written[..done].sum(((_, earlier)) => earlier.position())
+
+    add_bits(edit writer, block)
+  }
+
+  prove writer.position() == 16 + all_bits
+  stream = writer.finish()
+  prove 8 * stream.size >= all_bits - 16
+  concat([stream, symbols.adler32(bytes).be_bytes()])
 }
 
-fn write_block(bytes: [u8], start: Size, block_size: Size, stride: Size) -> Writer {
+fn block_count(bytes: [u8], block_size: Size) -> Size {
+  require block_size > 0
+
+  max(bytes.size, 1).ceil_div(block_size)
+}
+
+// A sticker's middle is its busiest part, so starting there reaches the limit soonest.
+fn middle_first(bytes: [u8], block_size: Size) -> List<Int> {
+  require 0 < block_size <= usual_block_size
+
+  claim is_permutation(result, range_list(0, block_count(bytes, block_size)))
+
+  List
+    .filled_by(block_count(bytes, block_size), number => number)
+    .sorted_by(number => { ((2 * number + 1) * block_size - bytes.size).abs() })
+}
+
+// To a proof, this is none if the block can't be written.
+fn block_bits(bytes: [u8], number: Int, block_size: Size, stride: Size) -> Int? {
+  block = write_block(bytes, number, block_size, stride)
+  8 * block.out.size + block.pending
+}
+
+fn write_blocks(
+  bytes: [u8],
+  numbers: [Int],
+  block_size: Size,
+  stride: Size,
+) -> List<(Int, Writer)> {
+  claim result.size == numbers.size
+  claim every i, (_, block) in result {
+    block.position() >= 3 and block_bits(bytes, numbers[i], block_size, stride) == block.position()
+  }
+
+  parallel.map(numbers, number => (number, write_block(bytes, number, block_size, stride)))
+}
+
+fn write_block(bytes: [u8], number: Int, block_size: Size, stride: Size) -> Writer {
+  claim result.position() >= 3
+
+  start = number * block_size
   end = min(start + block_size, bytes.size)
   history = min(start, max_distance)
   tokens = parse(bytes[start..end], matches.find(bytes[start - history..end], history, stride))
@@ -69,6 +125,8 @@ fn write_block(bytes: [u8], start: Size, block_size: Size, stride: Size) -> Writ
 }
 
 fn add_bits(edit writer: Writer, more: Writer) {
+  claim writer.position() == (old writer).position() + more.position()
+
   for byte in more.out { writer.put(byte, 8) }
   writer.put(Int.wrap(more.buffer), more.pending)
 }
