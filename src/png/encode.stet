@@ -39,6 +39,10 @@ pub spec fn Indexed.shows(self, picture: Picture) -> Bool {
 // Solid colors should come last in the palette, since those at its end need no alpha in the file.
 // This may give up on a file that would be over `limit` bytes, or it may finish it.
 pub fn encode_indexed(image: Indexed, limit: Int? = none) -> List<u8> fails TooLarge {
+  proved require every index in image.indexes { index < image.palette.size }
+
+  claim if fails TooLarge(given_up) { limit is some(most) and most < given_up.at_least }
+
   depth: Depth = match image.palette.size {
     1..=2 => 1
     3..=4 => 2
@@ -55,6 +59,8 @@ pub fn encode_indexed(image: Indexed, limit: Int? = none) -> List<u8> fails TooL
 
 // The rows aren't filtered, as the differences between indexes mean nothing.
 fn indexed_file(image: Indexed, depth: Depth, limit: Int? = none) -> List<u8> {
+  proved require depth <= 8, every index in image.indexes { Int(index) < 1 << depth }
+
   var rows = List<u8>()
   rows.reserve(image.indexes.size + image.height)
   for row in image.indexes.chunks(image.width) {
@@ -73,6 +79,10 @@ fn indexed_file(image: Indexed, depth: Depth, limit: Int? = none) -> List<u8> {
 }
 
 fn pack(indexes: [u8], depth: Depth, edit out: List<u8>) {
+  proved require depth <= 8, every index in indexes { Int(index) < 1 << depth }
+
+  claim never panics
+
   if depth == 8 { return out.extend(indexes) }
   for group in indexes.chunks(8 / depth) {
     var byte = u8(0)
@@ -91,6 +101,8 @@ pub fn encode_full_color(
   filtering: Filtering = :filtered,
   limit: Int? = none,
 ) -> List<u8> fails TooLarge {
+  claim if fails TooLarge(given_up) { limit is some(most) and most < given_up.at_least }
+
   color_type: ColorType = if image.pixels.all(color => color.alpha == 255) { :rgb } else { :rgba }
   rows = match filtering {
     :filtered => filters.filtered_rows(image, color_type.channels, color => color)
@@ -109,6 +121,8 @@ pub fn encode_painted(image: Picture, paint: pure fn(Color) -> Color) -> List<u8
 }
 
 fn start_file(width: Side, height: Side, depth: Depth, color_type: ColorType) -> List<u8> {
+  claim never panics
+
   var file = format.signature.list()
   sides = concat([u32(width).be_bytes(), u32(height).be_bytes()])
   add_chunk(edit file, "IHDR", concat([sides, [u8(depth), color_type.code, 0, 0, 0]]))
@@ -118,12 +132,16 @@ fn start_file(width: Side, height: Side, depth: Depth, color_type: ColorType) ->
 const max_chunk_size = (1 << 31) - 1
 
 fn finish_file(take file: List<u8>, stream: [u8]) -> List<u8> {
+  claim never panics
+
   for part in stream.chunks(max_chunk_size) { add_chunk(edit file, "IDAT", part) }
   add_chunk(edit file, "IEND", [])
   file
 }
 
 fn add_chunk(edit file: List<u8>, name: Str, body: [u8]) {
+  require body.size <= max_chunk_size
+
   file.put_be32(u32(body.size))
   file.extend(name)
   file.extend(body)

@@ -3,6 +3,7 @@
 import parallel
 import cursor/low_bits { Writer }
 import ./blocks { max_distance }
+import ./buckets
 import ./matches
 import ./parse { parse }
 import ./symbols
@@ -30,21 +31,22 @@ pub fn deflate_within(
 ) -> List<u8> fails TooLarge {
   require 0 < block_size <= usual_block_size
 
+  claim if limit is none { succeeds }
+
   // What's given up would have been over the limit, whatever other limit it were finished under.
-  spec all_bits = range_list(0, block_count(bytes, block_size))
-    .sum(number => block_bits(bytes, number, block_size, stride) else 0)
+  spec all_bits = bits_in(range_list(0, block_count(bytes, block_size)), bytes, block_size, stride)
   claim if succeeds { all_bits < 8 * result.size }
   claim if fails TooLarge(given_up) {
     limit is some(most) and most < given_up.at_least and 8 * given_up.at_least <= all_bits
   }
 
   order = middle_first(bytes, block_size)
+  prove bits_in(order, bytes, block_size, stride) == all_bits
   var written = List<(Int, Writer)>(), bits = 0
   while written.size < order.size {
-    invariant written.size <= order.size, 3 * written.size <= bits
+    invariant written.size <= order.size, 3 * written.size <= bits <= all_bits
     invariant bits == written.sum(((_, block)) => block.position())
-    invariant bits
-      == order[..written.size].sum(number => block_bits(bytes, number, block_size, stride) else 0)
+    invariant bits == bits_in(order[..written.size], bytes, block_size, stride)
 
     var wanted = order.size
     if limit is some(most) {
@@ -55,7 +57,7 @@ pub fn deflate_within(
 
     next = order[written.size..].first_items(wanted)
     more = write_blocks(bytes, next, block_size, stride)
-    prove order[..written.size + more.size] == order[..written.size] + next
+    proof bits_add_up(order, written.size, more.size, bytes, block_size, stride)
     bits += more.sum(((_, block)) => 8 * block.out.size + block.pending)
     written.append(more)
   }
@@ -92,8 +94,38 @@ fn middle_first(bytes: [u8], block_size: Size) -> List<Int> {
     .sorted_by(number => { ((2 * number + 1) * block_size - bytes.size).abs() })
 }
 
+spec fn bits_in(numbers: [Int], bytes: [u8], block_size: Size, stride: Size) -> Int {
+  opaque
+
+  claim result >= 0
+
+  numbers.sum(number => block_bits(bytes, number, block_size, stride) else 0)
+}
+
+proof fn bits_add_up(
+  numbers: [Int],
+  done: Int,
+  more: Int,
+  bytes: [u8],
+  block_size: Size,
+  stride: Size,
+) {
+  require 0 <= done, 0 <= more, done + more <= numbers.size
+
+  spec so_far = bits_in(numbers[..done + more], bytes, block_size, stride)
+  claim so_far
+    == bits_in(numbers[..done], bytes, block_size, stride)
+      + bits_in(numbers[done..done + more], bytes, block_size, stride)
+  claim so_far <= bits_in(numbers, bytes, block_size, stride)
+}
+
+fn is_block(bytes: [u8], number: Int, block_size: Size) -> Bool {
+  0 < block_size <= usual_block_size and 0 <= number < block_count(bytes, block_size)
+}
+
 // To a proof, this is none if the block can't be written.
 fn block_bits(bytes: [u8], number: Int, block_size: Size, stride: Size) -> Int? {
+  if not is_block(bytes, number, block_size) { return none }
   block = write_block(bytes, number, block_size, stride)
   8 * block.out.size + block.pending
 }
@@ -105,14 +137,39 @@ fn write_blocks(
   stride: Size,
 ) -> List<(Int, Writer)> {
   claim result.size == numbers.size
-  claim every i, (_, block) in result {
-    block.position() >= 3 and block_bits(bytes, numbers[i], block_size, stride) == block.position()
+  claim every (_, block) in result { block.position() >= 3 }
+  claim result.sum(((_, block)) => block.position()) == bits_in(numbers, bytes, block_size, stride)
+
+  made = parallel.map(numbers, number => (number, write_block(bytes, number, block_size, stride)))
+  prove every i, (_, block) in made {
+    block_bits(bytes, numbers[i], block_size, stride) == block.position()
   }
 
-  parallel.map(numbers, number => (number, write_block(bytes, number, block_size, stride)))
+  made
 }
 
 fn write_block(bytes: [u8], number: Int, block_size: Size, stride: Size) -> Writer {
+  require is_block(bytes, number, block_size)
+
+  // The guards in these functions are only tested.
+  claim never panics except [
+    buckets.Buckets.prepare,
+    buckets.Buckets.file,
+    buckets.Buckets.latest,
+    buckets.match_end,
+    matches.Test.passes,
+    matches.Finder.add_repeat,
+    matches.Finder.close_stretch,
+    matches.Finder.try_twin,
+    matches.Repeat.length_at,
+    parse.follow,
+    parse.longest_match,
+    parse.cheapest_match,
+    parse.for_each_match,
+    parse.find_costs_to_end,
+    parse.costs_of_leaving,
+    parse.with_matches,
+  ]
   claim result.position() >= 3
 
   start = number * block_size

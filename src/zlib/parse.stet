@@ -3,6 +3,7 @@
 import cpu/simd
 import cpu/simd512
 import ./blocks { Counts, Length, Match, Token, max_match, min_match }
+import ./huffman
 import ./matches { Matches, Repeat }
 import ./symbols { distance_spans, first_length_symbol, length_spans }
 
@@ -10,6 +11,10 @@ const cost_per_bit = 16
 
 // The costs depend on the tokens, and the tokens on the costs, so this starts from a greedy guess.
 pub fn parse(block: [u8], found: Matches) -> List<Token> {
+  require block.size < huffman.max_count
+
+  claim result.size <= block.size
+
   var tokens = follow(block, found, (at, repeats) => longest_match(at, repeats))
   var to_end = List.filled(lanes + block.size + max_match + lanes, u32(0))
   for _ in 0..2 {
@@ -81,6 +86,10 @@ data Costs {
 }
 
 fn Costs.new(counts: Counts) -> Costs {
+  proved require counts.are_within(huffman.max_count)
+
+  claim never panics
+
   by_symbol = symbol_costs(counts.literals)
   var costs = Costs {
     literals: [0; 256],
@@ -110,6 +119,12 @@ fn Costs.new(counts: Counts) -> Costs {
 
 // A symbol takes at least a bit. One that wasn't used is priced as if it had been used half a time.
 fn symbol_costs(counts: [Int]) -> List<u32> {
+  require counts.size <= symbols.literal_symbols
+  require every count in counts { 0 <= count <= huffman.max_count }
+
+  claim never panics
+  claim result.size == counts.size, every cost in result { cost <= 20 * cost_per_bit }
+
   total = F64(counts.sum() + 1)
   counts.map(count => {
     bits = (total / max(F64(count), 0.5)).log2()
