@@ -17,14 +17,20 @@ pub type Bisection {
   ahead: List<Trial> = [],
   low: Int = 0,
   high: Int = price_steps,
-}
+} where 0 <= low <= high <= price_steps
 
 pub fn Bisection.new() -> Bisection { Bisection {} }
 
 // What's left of a bisection that came to this step, if the draft there met both limits.
 pub fn Bisection.below(step: Int) -> Bisection {
+  require 0 <= step < price_steps
+
+  claim never panics
+
   var low = 0, high = price_steps
   while low < high and step_between(low, high) != step {
+    invariant 0 <= low <= step < high <= price_steps
+
     middle = step_between(low, high)
     if middle < step { low = middle + 1 } else { high = middle }
   }
@@ -42,6 +48,7 @@ fn step_between(low: Int, high: Int) -> Int {
 }
 
 pub fn Bisection.add(edit self, take trial: Trial, limits: Limits) {
+  claim never panics
   claim if (old self).is_on_course(limits) { @is_on_course(limits) }
   claim every made: Trial {
     if @has(made) { (old self).has(made) or made == trial }

@@ -16,6 +16,7 @@ const rounds = 3
 pub simd fn error_of(canvas: Canvas, indexed: Indexed) -> Level? {
   require indexed.indexes.size == canvas.image.pixels.size
 
+  claim never panics
   spec wanted = canvas.image.pixels
   spec got = indexed.pixels()
   claim (result is not none) == keeps_clear_and_solid(wanted, got)
@@ -27,6 +28,7 @@ pub simd fn error_of(canvas: Canvas, indexed: Indexed) -> Level? {
     spec done = min(start, wanted.size)
 
     invariant keeps_clear_and_solid(wanted[..done], got[..done])
+    invariant sums.is_possible()
     invariant sums.total == formula.total(wanted, got, canvas.backgrounds, done)
     invariant sums.visible == formula.visible(wanted[..done])
 

@@ -27,9 +27,19 @@ pub data Group {
 pub const max_groups = 256 / lanes + 1
 
 pub fn groups_of(palette: [Color], literal_prices: [F32], backgrounds: Backgrounds) -> List<Group> {
-  var entries = List.filled_by(palette.size, index => {
-    Entry { index, look: Look(palette[index], backgrounds), literal_price: literal_prices[index] }
-  })
+  require palette.size <= 256, literal_prices.size == palette.size
+
+  claim never panics except ["deep recursion"]
+  claim result.size <= max_groups
+
+  var entries = List<Entry>()
+  for index, color in palette {
+    entries.push(Entry {
+      index: u8(index),
+      look: Look(color, backgrounds),
+      literal_price: literal_prices[index],
+    })
+  }
 
   entries.sort_by_int(entry => Int(entry.look.opacity()))
   solid_start = entries.partition_point(entry => entry.look.opacity() != :solid)
@@ -39,7 +49,7 @@ pub fn groups_of(palette: [Color], literal_prices: [F32], backgrounds: Backgroun
   groups
 }
 
-data Entry { index: Int, look: Look, literal_price: F32 = 0.0 }
+data Entry { index: u8, look: Look, literal_price: F32 = 0.0 }
 
 // Puts up to sixteen entries in a group, in the order given and with no prices.
 pub fn group_of(indexes: [u8], palette: [Color], backgrounds: Backgrounds) -> Group {
@@ -48,6 +58,11 @@ pub fn group_of(indexes: [u8], palette: [Color], backgrounds: Backgrounds) -> Gr
 
 // Keeps cutting across the channel that varies most.
 fn add_groups(edit entries: [Entry], edit groups: List<Group>) {
+  require entries.size <= 256
+
+  claim never panics except ["deep recursion"]
+  claim groups.size == old groups.size + (old entries).size.ceil_div(lanes)
+
   needed = entries.size.ceil_div(lanes)
   if needed == 1 { groups.push(Group(entries)) }
   if needed <= 1 { return }
@@ -60,8 +75,12 @@ fn add_groups(edit entries: [Entry], edit groups: List<Group>) {
 }
 
 fn spread_of(entries: [Entry], channel: Int) -> Int {
+  require entries.size <= 256, 0 <= channel < 6
+
   var sum = 0, squares = 0
-  for entry in entries {
+  for done, entry in entries {
+    invariant 0 <= sum <= 255 * done, 0 <= squares <= 255 * 255 * done
+
     level = Int(entry.look.level(channel))
     sum += level
     squares += level * level
@@ -71,6 +90,8 @@ fn spread_of(entries: [Entry], channel: Int) -> Int {
 }
 
 fn Group.new(entries: [Entry]) -> Group {
+  require entries.size <= lanes
+
   var group = Group {}
   for lane, entry in entries {
     var norms = [F32(0); 2]

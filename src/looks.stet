@@ -71,6 +71,8 @@ pub fn Look.opacity(self) -> Opacity { rgba(0, 0, 0, u8(@light >> 24)).opacity()
 
 // Channels 0 to 2 are on the light background, and 3 to 5 on the dark one.
 pub inline fn Look.level(self, channel: Int) -> u8 {
+  require 0 <= channel < 6
+
   u8.wrap((if channel < 3 { @light } else { @dark }) >> (8 * (channel % 3)))
 }
 
@@ -121,10 +123,12 @@ pub data Errors { average: Level, worst: Level }
 pub fn errors(original: [Color], changed: [Color], backgrounds: Backgrounds) -> Errors {
   require original.size == changed.size
 
+  claim never panics
   claim formula.is_average(result.average, original, changed, backgrounds)
 
   var sums = ErrorSums {}
   for start in 0..original.size by batch_size {
+    invariant sums.is_possible()
     invariant sums.total == formula.total(original, changed, backgrounds, min(start, original.size))
     invariant sums.visible == formula.visible(original[..min(start, original.size)])
 
@@ -140,7 +144,12 @@ pub fn errors(original: [Color], changed: [Color], backgrounds: Backgrounds) -> 
 // A batch's squared errors add up within 32 bits, which vectors can hold twice as many of.
 pub const batch_size = 256
 
-pub data ErrorSums { total: i128 = 0, worst: Int = 0, visible: Int = 0 }
+pub data ErrorSums { total: i128 = 0, worst: SquaredError = 0, visible: Int = 0 }
+
+// No pixel adds more than the largest error.
+pub spec fn ErrorSums.is_possible(self) -> Bool {
+  0 <= @total <= @visible * total_weight * 255 * 255
+}
 
 pub simd fn ErrorSums.add(
   edit self,
@@ -150,12 +159,14 @@ pub simd fn ErrorSums.add(
 ) {
   require original.size == changed.size, original.size <= batch_size
 
+  claim if (old self).is_possible() { @is_possible() }
   claim @total == old @total + formula.total(original, changed, backgrounds, original.size)
   claim @visible == old @visible + formula.visible(original)
 
   simd512.enable()
   var total = u32(0), worst = u32(0), visible = u32(0)
   for i, wanted in original {
+    invariant total <= visible * total_weight * 255 * 255
     invariant total == formula.total(original, changed, backgrounds, i)
     invariant visible == formula.visible(original[..i])
 

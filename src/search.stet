@@ -228,6 +228,8 @@ fn smallest_size(finished: [Attempt]) -> Int? {
 // Full color takes about a byte for each pixel that's unlike those before and above it. A wrong
 // guess only wastes time.
 fn seems_roomy(image: Picture, cap: Int) -> Bool {
+  claim never panics
+
   var unlike = 0
   for at in image.width..image.pixels.size {
     color = image.pixels[at].packed()
