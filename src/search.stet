@@ -38,6 +38,8 @@ pub fn best_draft(image: Picture, limits: Limits, backgrounds: Backgrounds, core
       and refusal.smallest.is_sound(image, backgrounds)
   }
 
+  claim if fits_in_full_color(image, limits.cap) { succeeds and result.error <= 0 }
+
   best_of(contenders(image, limits, backgrounds, cores), limits)
 }
 
@@ -71,6 +73,22 @@ fn Attempt.draft(self) -> Draft? {
   Draft { file, error: @trial.error }
 }
 
+pub spec fn fits_in_full_color(image: Picture, cap: Int) -> Bool {
+  opaque
+
+  any filtering: Filtering {
+    encode.encode_full_color(image, filtering, cap) returns file and file.size <= cap
+  }
+}
+
+spec fn has_exact(drafts: [Draft], cap: Int) -> Bool {
+  any draft in drafts { draft.error == 0 and draft.file.size <= cap }
+}
+
+spec fn exact_one_fits(attempts: [Attempt], cap: Int) -> Bool {
+  any attempt in attempts { attempt.trial.error == 0 and attempt.fits(cap) }
+}
+
 spec fn are_sound(attempts: [Attempt], image: Picture, backgrounds: Backgrounds) -> Bool {
   every attempt in attempts { attempt.trial.is_sound(image, backgrounds) }
 }
@@ -84,6 +102,7 @@ fn contenders(
   backgrounds: Backgrounds,
   cores: Size,
 ) -> List<Draft> {
+  claim if fits_in_full_color(image, limits.cap) { has_exact(result, limits.cap) }
   claim every draft in result { draft.is_sound(image, backgrounds) }
 
   (exact, searched) = first_attempts(image, limits, backgrounds, cores)
@@ -97,6 +116,7 @@ fn first_attempts(
   backgrounds: Backgrounds,
   cores: Size,
 ) -> (List<Attempt>, Searched?) {
+  claim if fits_in_full_color(image, limits.cap) { exact_one_fits(result.0, limits.cap) }
   claim are_sound(result.0, image, backgrounds)
   claim if result.1 is some(searched) { are_sound(searched.attempts, image, backgrounds) }
 
@@ -143,6 +163,7 @@ fn gather(
   limits: Limits,
   backgrounds: Backgrounds,
 ) -> List<Draft> {
+  claim if exact_one_fits(exact, limits.cap) { has_exact(result, limits.cap) }
   claim if are_sound(exact, image, backgrounds)
       and (if searched is some(palettes) { are_sound(palettes.attempts, image, backgrounds) }) {
     every draft in result { draft.is_sound(image, backgrounds) }
@@ -160,6 +181,7 @@ fn drafts_of(attempts: [Attempt]) -> List<Draft> { attempts.filter_map(attempt =
 
 // Stops at the first file that fits.
 fn try_full_colors(image: Picture, cap: Int) -> List<Attempt> {
+  claim if fits_in_full_color(image, cap) { exact_one_fits(result, cap) }
   claim every backgrounds: Backgrounds { are_sound(result, image, backgrounds) }
 
   var attempts = List<Attempt>()

@@ -39,6 +39,8 @@ pub fn fit(
       and refusal.smallest.is_true_to(original, limits.max_error, backgrounds)
   }
 
+  claim if search.fits_in_full_color(without_hidden_colors(original), limits.cap) { succeeds }
+
   // Only a bug in the PNG writer or reader can trip the last check, and none in the search.
   claim before misread(file, _) { not reads_back(file) }
 

@@ -56,6 +56,11 @@ pub fn Trial.least_size(self) -> Int {
 }
 
 pub fn try_full_color(image: Picture, filtering: Filtering, limit: Int?) -> Trial {
+  claim result.error == 0
+  claim if encode.encode_full_color(image, filtering, limit) returns file {
+    result.outcome == :written(file)
+  }
+
   claim every backgrounds: Backgrounds { result.is_sound(image, backgrounds) }
 
   file = encode.encode_full_color(image, filtering, limit) catch TooLarge { at_least } {
