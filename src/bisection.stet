@@ -29,8 +29,6 @@ pub fn Bisection.below(step: Int) -> Bisection {
 
   var low = 0, high = price_steps
   while low < high and step_between(low, high) != step {
-    invariant 0 <= low <= step < high <= price_steps
-
     middle = step_between(low, high)
     if middle < step { low = middle + 1 } else { high = middle }
   }
@@ -56,11 +54,6 @@ pub fn Bisection.add(edit self, take trial: Trial, limits: Limits) {
 
   @ahead.push(trial)
   while not @is_done() {
-    invariant if (old self).is_on_course(limits) { @is_on_course(limits) }
-    invariant every made: Trial {
-      if @has(made) { (old self).has(made) or made == old trial }
-    }
-
     at = @ahead.find_where(made => made.step == @next_step()) else return
     next = @ahead.remove(at)
     if next.is_too_large(limits) { @low = next.step + 1 } else { @high = next.step }

@@ -69,9 +69,6 @@ pub spec fn is_average(
 
 pub proof fn unchanged_has_no_error(pixels: [Color], backgrounds: Backgrounds) {
   claim is_average(0, pixels, pixels, backgrounds)
-
-  prove every color in pixels { pixel_error(color, color, backgrounds) == 0 }
-  prove total(pixels, pixels, backgrounds, pixels.size) == 0
 }
 
 pub proof fn has_one_root(a: Level, b: Level, total: Int, pixels: Int) {

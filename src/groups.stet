@@ -78,9 +78,7 @@ fn spread_of(entries: [Entry], channel: Int) -> Int {
   require entries.size <= 256, 0 <= channel < 6
 
   var sum = 0, squares = 0
-  for done, entry in entries {
-    invariant 0 <= sum <= 255 * done, 0 <= squares <= 255 * 255 * done
-
+  for entry in entries {
     level = Int(entry.look.level(channel))
     sum += level
     squares += level * level

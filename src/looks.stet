@@ -167,8 +167,6 @@ pub simd fn ErrorSums.add(
   var total = u32(0), worst = u32(0), visible = u32(0)
   for i, wanted in original {
     invariant total <= visible * total_weight * 255 * 255
-    invariant total == formula.total(original, changed, backgrounds, i)
-    invariant visible == formula.visible(original[..i])
 
     error = if wanted.alpha == 0 { 0 } else { squared_error(wanted, changed[i], backgrounds) }
     total += error

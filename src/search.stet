@@ -326,11 +326,7 @@ fn bisect(
       is_made_from(trial, canvas, palettes[recipes[i].palette], limits)
     }
 
-    for i, trial in take made {
-      invariant are_on_course(bisections, canvas, palettes, limits)
-
-      bisections[recipes[i].palette].add(trial, limits)
-    }
+    for i, trial in take made { bisections[recipes[i].palette].add(trial, limits) }
   }
 
   bisections.map(finished => finished.path)

@@ -67,10 +67,8 @@ pub fn try_full_color(image: Picture, filtering: Filtering, limit: Int?) -> Tria
     return Trial { step: 0, error: 0, outcome: :abandoned(at_least) }
   }
 
-  prove encode.is_written_from(file, image)
   prove every backgrounds: Backgrounds { is_sound(file, 0, image, backgrounds) } by {
     formula.unchanged_has_no_error(image.pixels, backgrounds)
-    unfold is_sound(file, 0, image, backgrounds)
   }
 
   Trial { step: 0, error: 0, outcome: :written(file) }
@@ -107,7 +105,6 @@ pub fn try_palette(
 
   spec drafted = Picture { width: indexed.width, height: indexed.height, pixels: indexed.pixels() }
   prove indexed.shows(drafted)
-  prove encode.is_written_from(file, drafted)
   prove is_sound(file, error, canvas.image, canvas.backgrounds) by {
     unfold is_sound(file, error, canvas.image, canvas.backgrounds)
   }

@@ -85,8 +85,6 @@ simd fn filter_row(row: [u8], above: [u8], pixel_size: Channels, edit stored: [u
   // The usual guess at how badly a row will compress is the sum of its differences' sizes.
   var roughness = [0; 5]
   for start in 0..size by 4096 {
-    invariant every code in 0..5 { 0 <= roughness[code] <= start << 20 }
-
     var sums = [u32(0); 5]
     for i in start..min(start + 4096, size) {
       sums[0] +%= magnitude(around.difference(:plain, i))
@@ -96,13 +94,7 @@ simd fn filter_row(row: [u8], above: [u8], pixel_size: Channels, edit stored: [u
       sums[4] +%= magnitude(around.difference(:paeth, i))
     }
 
-    for code in 0..5 {
-      invariant every other in 0..5 {
-        0 <= roughness[other] <= (start + if other < code { 4096 } else { 0 }) << 20
-      }
-
-      roughness[code] += sums[code]
-    }
+    for code in 0..5 { roughness[code] += sums[code] }
   }
 
   code = roughness.find_min_by(sum => sum) else never

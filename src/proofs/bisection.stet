@@ -36,7 +36,6 @@ proof fn starts_agree(a: [Trial], b: [Trial], limits: Limits, size: Int) {
     starts_agree(a, b, limits, size - 1)
     starts_are_paths(a, limits, size)
     starts_are_paths(b, limits, size)
-    prove a[size - 1].step == b[size - 1].step
   }
 }
 

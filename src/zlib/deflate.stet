@@ -62,7 +62,6 @@ pub fn deflate_within(
     written.append(more)
   }
 
-  prove bits == all_bits
   written.sort_by(((number, _)) => number)
   var writer = Writer.append_to([0x78, 0xda])
   for done, (_, block) in written {
@@ -71,7 +70,6 @@ pub fn deflate_within(
     add_bits(edit writer, block)
   }
 
-  prove writer.position() == 16 + all_bits
   stream = writer.finish()
   prove 8 * stream.size >= all_bits - 16
   concat([stream, symbols.adler32(bytes).be_bytes()])

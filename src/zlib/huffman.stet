@@ -75,7 +75,6 @@ fn levels_of(leaves: [Item], max_bits: CodeLength) -> List<List<Item>> {
 
   var levels: List<List<Item>> = [leaves]
   for below in 0..Int(max_bits) - 1 {
-    invariant levels.size == below + 1, are_levels(levels, leaves.size)
     invariant 2 * leaves.size - levels[below].size <= 1 << (max_bits - below)
     invariant are_within(levels[below], max_count << below)
 
