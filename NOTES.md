@@ -5,6 +5,9 @@
   pixels that aren't fully clear, and not the worst single pixel. README.md has the formula.
 - **Which format does the chat service take?** Still PNG is assumed, both in and out. The result
   has a palette, unless full color fits and does better. An animated PNG is turned away with exit code 2.
+- **Should an original that's already under the cap be handed back as it is?** It isn't, since its size
+  depends on the colors under its clear pixels, which would break rule 3. So with no error allowed, a
+  well-compressed original can be refused at a cap that's a little above its own size.
 
 ## Rules that must always hold
 1. A sticker that I'm given is never larger than my cap.
@@ -17,6 +20,7 @@
 
 ## Other rules
 - A sticker of exactly the cap's size counts as under it.
+- A link in FOLDER that leads out of it isn't followed, and the run ends with exit code 3.
 - A translucent pixel may become fully clear or fully solid.
 - Every still PNG is read. Sixteen-bit channels are rounded to eight before anything else is done.
 - Colors are taken as sRGB. Color profiles, gamma and all other metadata are dropped, and a profile gets a warning.

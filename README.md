@@ -36,8 +36,9 @@ rounded up to two places.
 3. src/drafts.stet moves each entry to suit the pixels that it got, drops those that aren't worth
    their bits, and searches the rows again.
 4. src/bisection.stet bisects on the price, and src/search.stet keeps the file with the least error
-   under the cap. It tries two full-color files too, with PNG's filters and without, and if either
-   fits, the sticker loses nothing. Another program's file, such as the original, may be a little smaller.
+   under the cap. It also tries full color, with PNG's filters and without. Another program's
+   full-color file may be smaller than both: samples/flat360.png has 10,516 bytes, and needs a cap
+   of 10,816 to lose nothing.
 5. src/sticker.stet reads that file back and checks it. src/png and src/zlib are the codecs.
 
 The plain_*.tests files have slow, simple versions of the palettes, the row search and the compressor,
@@ -47,23 +48,54 @@ which the fast ones have to match exactly. To time a build on a set of 30 sticke
     $ python3 bench/run.py tmp/fit-sticker tmp/set
 
 ## What's proved, checked and tested
-**Proved, for every input:**
-- A fitted sticker is never larger than the cap, and the size that a refusal names is above the cap.
-- Two pictures that differ only under their clear pixels get the same sticker, byte for byte, or the
-  same refusal, on any numbers of cores. Getting those pictures from their files is only tested.
-- No file or folder is written until a sticker has been fitted.
-- No file can crash or hang the PNG reader, short of running out of memory.
+`stet prove --thorough` checks the proofs, and `stet test --thorough --scripts` runs all the tests.
+The scripts need Python 3, and are too slow without `--thorough`.
 
-**Checked on every run,** by reading the fitted file back: its width and height are the same, clear
-pixels are still clear, solid ones are still solid, and the error is within the limit. It's proved
-that no sticker gets past those checks. If one failed, the command would stop and write nothing.
+**Proved, for every input.** These say nothing about a run that crashes or never ends, unless that's
+their subject. Nor do they cover running out of memory.
+- A fitted sticker is never larger than the cap.
+- What's fitted is the picture that was read from the artist's file, with the options given.
+- Nothing is written until a sticker has been fitted. Then only its file and its two previews are
+  saved, each under its own name, with the file last. If a run succeeds, all three were saved.
+- Nothing is saved to a path unless the system has said that it isn't the original. Another program
+  could still change that in between.
+- Two pictures that differ only under their clear pixels get the same sticker, byte for byte, or the
+  same refusal, on any numbers of cores.
+- The sticker's error is measured by the formula above, which src/formula.stet spells out.
+- If one of the command's two full-color files fits, the sticker is accepted, and the draft that's
+  chosen has no error.
+- A refusal names the size of a file that was really made, which is above the cap, and has passed
+  the same last check as a fitted one. No draft that was finished within the error limit is smaller.
+- The compressor only gives up on a stream that would be over its limit, and the size that it
+  reports then is below the finished stream's.
+- No file can crash or hang the PNG reader.
+- These can't crash either: measuring errors, grouping a palette's entries, the filters, the Huffman
+  codes and the block writer. Nor can compressing a block, apart from the functions that
+  `write_block` lists in src/zlib/deflate.stet, which are most of the match finder and the parser.
+
+**Checked on every run.** The row search and the PNG writer aren't proved, so their work is checked.
+- Each draft is compared with the original, and passed over if it lost a clear or a solid pixel or
+  is over the error limit.
+- The last check reads the chosen file back: its width and height are the same, clear pixels are
+  still clear, solid ones are still solid, and the error is within the limit. If that failed, the
+  command would stop and write nothing.
+
+It's proved that no sticker gets past these checks. It's also proved that the search never trips the
+last one, which can only fail if a file reads back as another picture than it was written from.
 
 **Only tested:**
-- That the files are valid PNG, that the error follows the formula above, and that the previews show
-  the sticker. The scripts in test/ check these with a separate reader, which needs Python 3.
-- That each row's path is as cheap as a plain search's.
-- That the fast code gives the same bytes as the plain versions.
+- That the reader gets the right pixels from a file, that the files written are valid PNG and read
+  back as they should, and that a preview's pixels show the sticker. The scripts in test/ check
+  these with a separate reader.
+- That the rest of the search and the writer never crashes or hangs. That's the palettes, the row
+  search, the listed functions, and the code that joins all of the parts. test/odd_pictures.py looks
+  for such a crash, and can be run for longer.
+- That no draft loses a clear or a solid pixel in the first place.
+- That each row's path is as cheap as a plain search's, and that the fast code gives the same bytes
+  as the plain versions.
 - That a sticker is accepted exactly when the cap is at least the size that a refusal names, and that
-  with that cap it gets a file of just that size. It's the smallest of the drafts that were made,
-  and not the smallest possible. A larger cap tries other prices, and could come upon a smaller file.
-- That the right bytes go to the right names, and that the original is never replaced.
+  with that cap it gets a file of just that size. This includes finishing the right drafts among
+  those that were given up. The size isn't the smallest possible, and a larger cap tries other
+  prices, so it could come upon a smaller file.
+- Reading the options, working out the files' names, the messages, the worst pixel's error and the
+  exit codes.
