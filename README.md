@@ -65,7 +65,7 @@ their subject. Nor do they cover running out of memory.
 - If one of the command's two full-color files fits, the sticker is accepted, and the draft that's
   chosen has no error.
 - A refusal names the size of a file that was really made, which is above the cap, and has passed
-  the same last check as a fitted one. No draft that was finished within the error limit is smaller.
+  the same last check as a fitted one. It's the smallest of the drafts that are chosen from.
 - The compressor only gives up on a stream that would be over its limit, and the size that it
   reports then is below the finished stream's.
 - No file can crash or hang the PNG reader.
@@ -94,8 +94,8 @@ last one, which can only fail if a file reads back as another picture than it wa
 - That each row's path is as cheap as a plain search's, and that the fast code gives the same bytes
   as the plain versions.
 - That a sticker is accepted exactly when the cap is at least the size that a refusal names, and that
-  with that cap it gets a file of just that size. This includes finishing the right drafts among
-  those that were given up. The size isn't the smallest possible, and a larger cap tries other
-  prices, so it could come upon a smaller file.
+  with that cap it gets a file of just that size. This includes gathering the drafts to choose
+  from, and finishing those that were given up too soon. The size isn't the smallest possible,
+  and a larger cap tries other prices, so it could come upon a smaller file.
 - Reading the options, working out the files' names, the messages, the worst pixel's error and the
   exit codes.
