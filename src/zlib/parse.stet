@@ -18,6 +18,9 @@ pub fn parse(block: [u8], found: Matches) -> List<Token> {
   var tokens = follow(block, found, (at, repeats) => longest_match(at, repeats))
   var to_end = List.filled(lanes + block.size + max_match + lanes, u32(0))
   for _ in 0..2 {
+    // Without this, the proof that the counts are small takes half a minute.
+    invariant tokens.size <= block.size
+
     costs = Costs(Counts(tokens))
     find_costs_to_end(block, found, costs, edit to_end)
     tokens = follow(block, found, (at, repeats) => {
@@ -30,6 +33,8 @@ pub fn parse(block: [u8], found: Matches) -> List<Token> {
 
 // Walks through the block, and takes a literal wherever `choose` gives no match.
 inline fn follow(block: [u8], found: Matches, choose: fn(Int, [Repeat]) -> Match?) -> List<Token> {
+  claim result.size <= block.size
+
   var tokens = List<Token>(), at = 0, stretches = 0, stretch_end = 0, first = 0, last = 0
   while at < block.size {
     while stretch_end <= at {
