@@ -46,6 +46,21 @@ test "a color that stands for clear is matched at its full depth" {
   expect pixels_of(keyed, [0, 7, 7, 7, 8]) == [gray(7, 0), gray(7, 255)]
 }
 
+test "an eight-bit file's white is clear, even if it's named with sixteen bits" {
+  keyed = header(2, 1, 8, 2) + chunk("tRNS", [255; 6])
+  expect pixels_of(keyed, [0, 255, 255, 255, 7, 7, 7]) == [gray(255, 0), gray(7)]
+}
+
+test "transparency that comes twice, or after the pixels, is damage" {
+  indexed = header(1, 1, 8, 3) + chunk("PLTE", [1, 2, 3])
+  twice = indexed + chunk("tRNS", [0]) + chunk("tRNS", [255])
+  expect pixels_of(twice, [0, 0]) fails :bad_palette
+
+  file = file_of(indexed, [0, 0])
+  end = file.size - chunk("IEND", []).size
+  expect decode(concat([file[..end], chunk("tRNS", [0]), file[end..]])) fails :bad_palette
+}
+
 test "undoes each filter" {
   (filter, expected) = each((0, [1, 2]), (1, [1, 3]), (2, [11, 52]), (3, [6, 30]), (4, [11, 52]))
   pixels = pixels_of(header(2, 2, 8, 0), [0, 10, 50, u8(filter), 1, 2])
