@@ -10,13 +10,13 @@ fn header(width: u32, height: u32, depth: u8, color_type: u8, interlace: u8 = 0)
   chunk("IHDR", concat([width.be_bytes(), height.be_bytes(), [depth, color_type, 0, 0, interlace]]))
 }
 
-// Makes a file of these chunks, and then the rows, which it stores without compressing them.
-fn file_of(first_chunks: [u8], rows: [u8]) -> List<u8> {
+// Makes a file with the rows between these chunks. It stores the rows without compressing them.
+fn file_of(first_chunks: [u8], rows: [u8], last_chunks: [u8] = []) -> List<u8> {
   size = u16(rows.size)
   checksum = symbols.adler32(rows).be_bytes()
   stream = concat([[0x78, 1, 1], size.le_bytes(), (~size).le_bytes(), rows, checksum])
   split = concat([chunk("IDAT", stream[..4]), chunk("IDAT", stream[4..])])
-  concat([format.signature, first_chunks, split, chunk("IEND", [])])
+  concat([format.signature, first_chunks, split, last_chunks, chunk("IEND", [])])
 }
 
 fn pixels_of(first_chunks: [u8], rows: [u8]) -> List<Color> {
@@ -55,10 +55,41 @@ test "transparency that comes twice, or after the pixels, is damage" {
   indexed = header(1, 1, 8, 3) + chunk("PLTE", [1, 2, 3])
   twice = indexed + chunk("tRNS", [0]) + chunk("tRNS", [255])
   expect pixels_of(twice, [0, 0]) fails :bad_palette
+  expect decode(file_of(indexed, [0, 0], chunk("tRNS", [0]))) fails :bad_palette
+}
 
-  file = file_of(indexed, [0, 0])
-  end = file.size - chunk("IEND", []).size
-  expect decode(concat([file[..end], chunk("tRNS", [0]), file[end..]])) fails :bad_palette
+// A row with one pixel, which has the lowest `depth` bits of each sample.
+fn row_of(samples: [u16], depth: u8) -> List<u8> {
+  concat([
+    [0],
+    samples.flat_map(sample => {
+      (sample <<% (16 - depth)).be_bytes().first_items(Int(depth).ceil_div(8)).list()
+    }),
+  ])
+}
+
+test "a pixel is clear just when the file's one tRNS chunk names it, before the pixels" (
+  named: [u16; 3],
+  flipped_bit: u8?,
+) {
+  (code, depth) = each((0, 1), (0, 2), (0, 4), (0, 8), (0, 16), (2, 8), (2, 16))
+  key = named[..code + 1]
+  var samples = key.list()
+  if flipped_bit is some(bit) { samples[bit / 16 % key.size] ^= u16(1) << (Int(bit) % depth) }
+
+  (early, late) = (each(0..3), each(0..2))
+  transparency = chunk("tRNS", key.flat_map(sample => sample.be_bytes().list()))
+  file = file_of(
+    header(1, 1, u8(depth), u8(code)) + concat(List.filled(early, transparency)),
+    row_of(samples, u8(depth)),
+    concat(List.filled(late, transparency)),
+  )
+
+  if early > 1 or late > 0 {
+    expect decode(file) fails :bad_palette
+  } else {
+    expect decode(file).pixels[0].alpha == if early == 1 and flipped_bit is none { 0 } else { 255 }
+  }
 }
 
 test "undoes each filter" {
