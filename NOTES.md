@@ -23,6 +23,7 @@
 - A link in FOLDER that leads out of it isn't followed, and the run ends with exit code 3.
 - A translucent pixel may become fully clear or fully solid.
 - Every still PNG is read. Sixteen-bit channels are rounded to eight before anything else is done.
+- A file that gives its transparency twice, or after its pixels, counts as damaged.
 - Colors are taken as sRGB. Color profiles, gamma and all other metadata are dropped, and a profile gets a warning.
 - FOLDER is made if it's missing, and an earlier run's files in it are replaced. A refusal leaves them as they were.
 - The previews are written before the sticker, each file whole or not at all. After exit code 3, they may be newer than it.

@@ -33,6 +33,7 @@ pub data Contents {
   palette: List<Color> = [],
   clear_samples: List<u16> = [],  // The one gray or RGB color that stands for clear, if any.
   stream: List<u8> = [],
+  has_transparency: Bool = false,
   has_color_profile: Bool = false,
 }
 
@@ -107,17 +108,24 @@ fn Contents.add_palette(edit self, body: [u8]) {
 }
 
 fn Contents.add_transparency(edit self, body: [u8]) {
-  match @header.color_type {
-    :indexed => for index, alpha in body {
+  Header { depth, color_type, .. } = @header
+
+  // These have alpha already. Some editors write the chunk anyway, and viewers ignore it.
+  if color_type is :gray_alpha | :rgba { return }
+
+  // PNG allows one, before the pixels. Otherwise there's no telling which are meant to be clear.
+  if @has_transparency or not @stream.is_empty() { fail Unreadable.bad_palette }
+  @has_transparency = true
+  if color_type == :indexed {
+    for index, alpha in body {
       edit entry = @palette.get(index) else fail Unreadable.bad_palette
       entry.alpha = alpha
     }
-    :gray | :rgb => {
-      if body.size != 2 * @header.color_type.channels { fail Unreadable.bad_palette }
-      @clear_samples = body.chunks(2).filter_map(sample => sample.be16(0))
-    }
+  } else {
+    if body.size != 2 * color_type.channels { fail Unreadable.bad_palette }
 
-    // These have alpha already. Some editors write the chunk anyway, and viewers ignore it.
-    :gray_alpha | :rgba => {}
+    // A sample has sixteen bits here, of which only as many count as a pixel's has.
+    mask = u16.max_value() >> (16 - depth)
+    @clear_samples = body.chunks(2).filter_map(sample => (try sample.be16(0)) & mask)
   }
 }
