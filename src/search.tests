@@ -58,6 +58,15 @@ test "flat art that only fits without filters loses nothing" {
   expect refused_size(image, cap - 1, 0) == cap
 }
 
+test "a grainy glow of one color loses nothing in a palette" {
+  var rng = random.new(5)
+  pixels = List.filled_by(48 * 48, _ => rgba(188, 143, 143, u8(1 + rng.below(255))))
+  image = Picture { width: 48, height: 48, pixels }
+
+  // A palette file has about a byte for each pixel, and four for each entry.
+  expect best(image, 48 * 48 + 4 * 255 + 200, 0).error == 0
+}
+
 // The plain search, which finishes every draft of every palette. It gives those that are within the
 // error limit.
 fn plain_drafts(image: Picture, limits: Limits) -> List<Draft> {
