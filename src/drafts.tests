@@ -1,3 +1,4 @@
+import random
 import ./looks { Backgrounds, usual_backgrounds }
 import ./picture { Picture, rgba }
 import ./samples { Paint, SmallSide, badge, painted, patchwork }
@@ -28,6 +29,27 @@ test "an entry that isn't worth its bits is dropped, and the one that's left mov
   image = Picture { width: 10, height: 1, pixels }
   expect quantized(image, 4, 0.0).palette.size == 2
   expect quantized(image, 4, 500.0).palette == [rgba(51, 51, 51, 255)]
+}
+
+test "when bits are free, a picture whose colors fit in a palette loses nothing" (
+  seed: u32,
+  size: u8,
+  backgrounds: Backgrounds,
+) {
+  // Colors this close often look the same, most of all when they're nearly clear or nearly solid.
+  var rng = random.new(seed)
+  (first, spread) = (List.filled_by(4, _ => rng.below(256)), [2, 8, 256][rng.below(3)])
+  colors = List.filled_by(1 + Int(size), _ => {
+    levels = first.map(level => u8.wrap(level + rng.below(2)))
+    alpha = u8.wrap(first[3] + rng.below(spread))
+    if alpha == 0 { clear } else { rgba(levels[0], levels[1], levels[2], alpha) }
+  })
+
+  pixels = colors.flat_map(color => List.filled(1 + rng.below(4), color))
+  image = Picture { width: pixels.size, height: 1, pixels }
+  canvas = Canvas(image, each(usual_backgrounds, backgrounds))
+  start = palette.palettes(canvas.census.swatches, [256], canvas.backgrounds)[0]
+  expect error_of(canvas, quantize(canvas, start, 0.0)) == 0
 }
 
 test "clear and solid pixels stay so at any price" (
