@@ -72,6 +72,10 @@ pub fn quantize(canvas: Canvas, start: [Color], bit_price: F64) -> Indexed {
     copies: [start.size; 3],
   }
 
+  // If every pixel can have its own color, moving an entry can only do harm. Colors that look the
+  // same share one, and their middle may look different once it's rounded.
+  is_exact = bit_price == 0.0 and canvas.census.swatches.all(swatch => start.has(swatch.color))
+
   for round in 1..=rounds {
     if bit_price == 0.0 {
       indexes = nearest.choose(canvas, colors)
@@ -82,7 +86,7 @@ pub fn quantize(canvas: Canvas, start: [Color], bit_price: F64) -> Indexed {
       (indexes, usage) = (chosen, used)
     }
 
-    kept = recenter(canvas, colors, indexes)
+    kept = entries_in_use(canvas, colors, indexes, recenter: not is_exact)
     colors = kept.map(entry => entry.color)
     usage.literals = kept.map(entry => usage.literals[entry.old_index])
     if round == rounds { renumber(edit indexes, kept) } else { indexes = [] }
@@ -119,10 +123,9 @@ fn price_of(count: Int, steps: F64, extra_bits: F64, bit_price: F64) -> F32 {
 
 data Kept { old_index: Int, color: Color }
 
-// Returns the entries that are in use, each moved to suit its pixels. A clear entry stays clear and
-// a solid one solid. They come out in order of alpha, which is how a PNG file holds them most
-// cheaply.
-fn recenter(canvas: Canvas, colors: [Color], indexes: [u8]) -> List<Kept> {
+// With `recenter`, each is moved to suit its pixels. A clear entry stays clear and a solid one
+// solid. They come out in order of alpha, which is how a PNG file holds them most cheaply.
+fn entries_in_use(canvas: Canvas, colors: [Color], indexes: [u8], recenter: Bool) -> List<Kept> {
   var kept = List<Kept>()
   for index, tally in tallies.tallies_of(canvas.image, indexes) {
     if tally.pixels == 0 { continue }
@@ -132,7 +135,8 @@ fn recenter(canvas: Canvas, colors: [Color], indexes: [u8]) -> List<Kept> {
       colors[index].alpha
     }
 
-    kept.push(Kept { old_index: index, color: tally.best_color(alpha, canvas.backgrounds) })
+    color = if recenter { tally.best_color(alpha, canvas.backgrounds) } else { colors[index] }
+    kept.push(Kept { old_index: index, color })
   }
 
   kept.sort_by(entry => entry.color.alpha)
