@@ -124,4 +124,11 @@ test "two stickers can be fitted into one new folder at once" with scenarios {
   with_tool(() => check_concurrent("dot.png out --cap 9K", "art/안녕.png out --cap 9K"))
 }
 
+test "two runs that write the same names leave one run's sticker and previews" with scenarios {
+  with_tool(() => {
+    write_file("art/dot.png", encode.encode_full_color(painted(1, 1, [:solid(0, 0, 200)])))
+    check_concurrent("dot.png out --cap 9K", "art/dot.png out --cap 9K")
+  })
+}
+
 expect stem_of("a.b/c.PNG") == "c" and stem_of("a.b/c") == "c" and stem_of("c.v2") == "c.v2"
