@@ -18,10 +18,12 @@ import ./trials { Limits }
 // Nothing is written unless a sticker has been fitted.
 claim before io.save(_, _, _) { sticker.fit returned _ }
 claim before io.make_folders(_, _) { sticker.fit returned _ }
-claim never uses files except [files.read, io.save, io.make_folders]
+claim before io.lock(_, _, _) { sticker.fit returned _ }
+claim never uses files except [files.read, io.save, io.make_folders, io.lock]
 
 // `run` makes every save, so its claims cover them all.
 claim never uses io.save except [run]
+claim never uses io.lock except [run]
 
 claim before run(options) {
   not run called
@@ -115,6 +117,9 @@ fn run(options: Options) {
   claim before io.save(path, _, _) { io.is_same_file(path, options.sticker.path()) returned false }
   claim before io.is_same_file(_, _) { io.make_folders returned _ }
 
+  // A lock on any other path could leave an empty file there.
+  claim before io.lock(path, _, _) { path == as_folder(options.folder.path()) }
+
   claim if sticker.fit failed _ { fails Failure.refused(_) }
   claim if fails Failure.refused(_) { sticker.fit failed _ }
 
@@ -182,6 +187,8 @@ fn outputs_for(stem: Str, fitted: Sticker, backgrounds: Backgrounds) -> [Output;
   ]
 }
 
+fn as_folder(path: Path) -> Path { "{path}/" }
+
 fn save_all(outputs: [Output], folder: Path, source: Path) {
   claim before io.save(path, _, _) { io.is_same_file(path, source) returned false }
   claim before io.save(path, contents, _) {
@@ -197,6 +204,9 @@ fn save_all(outputs: [Output], folder: Path, source: Path) {
   }
 
   io.make_folders(folder)
+
+  // Runs take turns, so that one's sticker doesn't end up beside another's previews.
+  _lock = io.lock(as_folder(folder))
   for done, output in outputs {
     invariant every checked in outputs[..done] {
       io.is_same_file(checked.path_in(folder), source) returned false
