@@ -49,6 +49,26 @@ test "it says what it wrote, and uses the backgrounds that it's given" with scen
   })
 }
 
+test "the files keep the sticker's name, though the summary has to escape it" with scenarios {
+  // The first is 안녕 in CP949, as a Korean zip file has it, and the second has a direction mark.
+  (stem, printed) = each(
+    (system.decode_file_name([0xbe, 0xc8, 0xb3, 0xe7]), `\x{be}ȳ\x{e7}`),
+    ("a\u{200e}b", `a\xe2\x80\x8eb`),
+    ("a\u{1b}b", `a\x1bb`),
+  )
+
+  with_tool(() => {
+    write_file("{stem}.png", file_at("dot.png"))
+    summary = "out/{printed}.png: 71 bytes (cap 71), error 0.00 (limit 4.00), worst pixel 0.00\n"
+      + "previews: out/{printed}.on-light.png out/{printed}.on-dark.png\n"
+
+    expect run_command("'{stem}.png' out --cap 71") == CommandResult { stdout: summary }
+    for ending in [".png", ".on-light.png", ".on-dark.png"] {
+      expect read_file_bytes("out/{stem}{ending}") is not none
+    }
+  })
+}
+
 test "a refusal names the smallest size, and writes nothing" with scenarios {
   with_tool(() => {
     reason =
