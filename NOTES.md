@@ -20,6 +20,7 @@
 
 ## Other rules
 - A sticker of exactly the cap's size counts as under it.
+- The files keep the sticker's name byte for byte, even if it isn't UTF-8. Messages escape what can't be printed.
 - A link in FOLDER that leads out of it isn't followed, and the run ends with exit code 3.
 - A translucent pixel may become fully clear or fully solid.
 - Every still PNG is read. Sixteen-bit channels are rounded to eight before anything else is done.

@@ -1,6 +1,7 @@
 // fit-sticker STICKER FOLDER --cap SIZE
 //
 // Reads the command line and the sticker, and writes the fitted sticker and its two previews.
+import arrays
 import cli
 import colors
 import cores
@@ -72,7 +73,7 @@ fn background(chosen: Solid?, usual: Rgb) -> Rgb {
 
 // Where the output whose name has this ending belongs.
 fn Options.output(self, ending: Str) -> Path {
-  name = "{stem_of("{@sticker}")}{ending}"
+  name = "{stem_of(@sticker.text())}{ending}"
   "{@folder.path()}/{name}"
 }
 
@@ -135,7 +136,7 @@ fn run(options: Options) {
     fail Failure.refused("{options.sticker} is refused: {refusal_text(refusal, limits)}")
   }
 
-  outputs = outputs_for(stem_of("{options.sticker}"), fitted, backgrounds)
+  outputs = outputs_for(stem_of(options.sticker.text()), fitted, backgrounds)
   save_all(outputs, options.folder.path(), source) catch io.Error(e) {
     fail Failure.write_failed("{e.unquoted()}")
   }
@@ -225,12 +226,14 @@ fn save_all(outputs: [Output], folder: Path, source: Path) {
 }
 
 fn print_summary(outputs: [Output; 3], folder: Str, fitted: Sticker, limits: Limits) {
-  [light, dark, main] = outputs
-  start = "{folder.trim_suffix("/")}/"
+  [light, dark, main] = arrays.map(outputs, output => {
+    system.unquoted_line("{folder.trim_suffix("/")}/{output.name}")
+  })
+
   size = "{fitted.file.size.with_commas()} bytes (cap {limits.cap.with_commas()})"
   error = "error {fitted.errors.average} (limit {limits.max_error})"
-  Console.print("{start}{main.name}: {size}, {error}, worst pixel {fitted.errors.worst}")
-  Console.print("previews: {start}{light.name} {start}{dark.name}")
+  Console.print("{main}: {size}, {error}, worst pixel {fitted.errors.worst}")
+  Console.print("previews: {light} {dark}")
 }
 
 // Prints the message on standard error, with any control characters escaped.
