@@ -28,6 +28,7 @@
 - Colors are taken as sRGB. Color profiles, gamma and all other metadata are dropped, and a profile gets a warning.
 - FOLDER is made if it's missing, and an earlier run's files in it are replaced. A refusal leaves them as they were.
 - The previews are written before the sticker, each file whole or not at all. After exit code 3, they may be newer than it.
+- If the summary can't be printed, even to a closed pipe, the files stay saved and the exit code is 3.
 - Runs that share a FOLDER take turns to save, so the last one's sticker and previews are left together.
 - The same picture and options give the same bytes, on any number of cores.
 - There's no limit on a picture's size. Time and memory grow with its pixels: 4096 × 4096 takes about 8 s and 300 MB.

@@ -232,8 +232,10 @@ fn print_summary(outputs: [Output; 3], folder: Str, fitted: Sticker, limits: Lim
 
   size = "{fitted.file.size.with_commas()} bytes (cap {limits.cap.with_commas()})"
   error = "error {fitted.errors.average} (limit {limits.max_error})"
-  Console.print("{main}: {size}, {error}, worst pixel {fitted.errors.worst}")
-  Console.print("previews: {light} {dark}")
+  outcome = "{main}: {size}, {error}, worst pixel {fitted.errors.worst}"
+  io.write_stdout("{outcome}\npreviews: {light} {dark}\n") catch e {
+    fail Failure.write_failed("the files were saved, but the summary was lost: {e.unquoted()}")
+  }
 }
 
 // Prints the message on standard error, with any control characters escaped.
