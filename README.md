@@ -56,7 +56,8 @@ their subject. Nor do they cover running out of memory.
 - A fitted sticker is never larger than the cap.
 - What's fitted is the picture that was read from the artist's file, with the options given.
 - Nothing is written until a sticker has been fitted. Then only its file and its two previews are
-  saved, each under its own name, with the file last. If a run succeeds, all three were saved.
+  saved, with the file last. If a run succeeds, all three were saved. Each gets its own ending, but
+  that the rest of its name is the original's is only tested.
 - Nothing is saved to a path unless the system has said that it isn't the original. Another program
   could still change that in between.
 - Two pictures that differ only under their clear pixels get the same sticker, byte for byte, or the
@@ -90,12 +91,15 @@ last one, which can only fail if a file reads back as another picture than it wa
 - That the rest of the search and the writer never crashes or hangs. That's the palettes, the row
   search, the listed functions, and the code that joins all of the parts. test/odd_pictures.py looks
   for such a crash, and can be run for longer.
-- That no draft loses a clear or a solid pixel in the first place.
+- That no draft loses a clear or a solid pixel in the first place, and that a picture of up to 256
+  colors has a palette draft with no error.
+- That two runs which write the same names at once leave one run's sticker and previews.
 - That each row's path is as cheap as a plain search's, and that the fast code gives the same bytes
   as the plain versions.
 - That a sticker is accepted exactly when the cap is at least the size that a refusal names, and that
   with that cap it gets a file of just that size. This includes gathering the drafts to choose
-  from, and finishing those that were given up too soon. The size isn't the smallest possible,
-  and a larger cap tries other prices, so it could come upon a smaller file.
+  from, and finishing those that were given up too soon. The size isn't the smallest possible.
+  A larger cap or a tighter error limit tries other prices, and now and then gives a file that's a
+  few bytes smaller.
 - Reading the options, working out the files' names, the messages, the worst pixel's error and the
   exit codes.
