@@ -1,7 +1,6 @@
 // fit-sticker STICKER FOLDER --cap SIZE
 //
 // Reads the command line and the sticker, and writes the fitted sticker and its two previews.
-import arrays
 import cli
 import colors
 import cores
@@ -174,6 +173,11 @@ data Output { name: Text, contents: List<u8> }
 
 fn Output.path_in(self, folder: Path) -> Path { "{folder}/{@name}" }
 
+// Escapes whatever can't be printed.
+fn Output.shown_in(self, folder: Str) -> LogLine {
+  system.unquoted_line("{folder.trim_suffix("/")}/{@name}")
+}
+
 // The sticker itself is last, so that a new one is never found beside old previews.
 fn outputs_for(stem: Str, fitted: Sticker, backgrounds: Backgrounds) -> [Output; 3] {
   (light, dark) = parallel.both_complete(
@@ -226,14 +230,13 @@ fn save_all(outputs: [Output], folder: Path, source: Path) {
 }
 
 fn print_summary(outputs: [Output; 3], folder: Str, fitted: Sticker, limits: Limits) {
-  [light, dark, main] = arrays.map(outputs, output => {
-    system.unquoted_line("{folder.trim_suffix("/")}/{output.name}")
-  })
-
+  [light, dark, main] = outputs
   size = "{fitted.file.size.with_commas()} bytes (cap {limits.cap.with_commas()})"
   error = "error {fitted.errors.average} (limit {limits.max_error})"
-  outcome = "{main}: {size}, {error}, worst pixel {fitted.errors.worst}"
-  io.write_stdout("{outcome}\npreviews: {light} {dark}\n") catch e {
+  summary = "{main.shown_in(folder)}: {size}, {error}, worst pixel {fitted.errors.worst}\n"
+    + "previews: {light.shown_in(folder)} {dark.shown_in(folder)}\n"
+
+  io.write_stdout(summary) catch e {
     fail Failure.write_failed("the files were saved, but the summary was lost: {e.unquoted()}")
   }
 }
